@@ -1,0 +1,85 @@
+// Reads the components out of a design tool's JSON export.
+import json
+import ./kit { Component, Layer, Property, Variant }
+
+// The most that the JSON library can read. Its default would stop at 50 levels of layers.
+const max_json_depth = 10_000
+
+// These members aren't design: they identify a layer, place it on the canvas or link it to others.
+const ignored_members: List<Text> = [
+  "name", "children", "id", "key", "absoluteBoundingBox.x", "absoluteBoundingBox.y",
+  "absoluteRenderBounds", "relativeTransform", "overrides", "exposedInstances", "interactions",
+  "reactions", "transitionNodeID",
+]
+
+// Returns every component set in the export, however deep it lies, in the order of the file.
+pub fn read_components(source: [u8]) -> List<Component> {
+  document = json.parse_with(source, json.Options { max_depth: max_json_depth })
+  var components = List<Component>()
+  find_components(document.root(), edit components)
+  components
+}
+
+fn find_components(node: json.Node, edit components: List<Component>) {
+  if node.at("type").as_text() == "COMPONENT_SET" {
+    variants = node.at("children").list(f: child => read_variant(child))
+    return components.push(Component { name: node.at("name").text(), variants })
+  }
+
+  match node.value() {
+    :list(items) => for item in items { find_components(item, edit components) }
+    :object(members) => for member in members { find_components(member.value, edit components) }
+    else => {}
+  }
+}
+
+fn read_variant(node: json.Node) -> Variant {
+  var layers = List<Layer>()
+  _ = add_layer(node, edit layers)
+  Variant { name: node.at("name").text(), layers }
+}
+
+// Adds a layer and then those inside it, and returns its position.
+fn add_layer(node: json.Node, edit layers: List<Layer>) -> Size {
+  var properties = List<Property>()
+  for member in node.entries() {
+    add_properties(path_step(member.name), member.value, edit properties)
+  }
+
+  properties.sort_by(property => property.name[..])
+  position = layers.size
+  layers.push(Layer { name: node.at("name").text(), properties, children: [] })
+  if node.at("children").has_value() {
+    for child in node.at("children").items() {
+      child_position = add_layer(child, edit layers)
+      layers[position].children.push(child_position)
+    }
+  }
+
+  position
+}
+
+// Takes a value apart, since different choices may govern its parts: in a text's style, the size
+// may set `fontSize` and the state `fontWeight`. A color or a list of numbers stays whole.
+fn add_properties(path: Str, node: json.Node, edit properties: List<Property>) {
+  if ignored_members.any(ignored => ignored == path) { return }
+  match node.value() {
+    :null => {}
+    :object(members) if not is_color(node) => for member in members {
+      add_properties("{path}.{path_step(member.name)}", member.value, edit properties)
+    }
+    :list(items) if items.all(item => item.value() is :object(_)) => {
+      for index, item in items.list() { add_properties("{path}[{index}]", item, edit properties) }
+    }
+    else => properties.push(Property { name: path, value: json.normalize(node.json()) })
+  }
+}
+
+// Quotes a member's name if it could be mistaken for a path.
+fn path_step(name: Str) -> Text {
+  if name.has('.') or name.has('[') or name.has('"') { json.quote(name) } else { name }
+}
+
+fn is_color(node: json.Node) -> Bool {
+  ["r", "g", "b"].all(channel => node.at(channel).has_value())
+}

@@ -1,0 +1,53 @@
+fn one_variant(members: Str) -> Text {
+  `{"type":"COMPONENT_SET","name":"Button","children":[{"name":"Size=S",` + members + `}]}`
+}
+
+fn properties_of(members: Str) -> Text {
+  components = read_components(one_variant(members))
+  components[0].variants[0].layers[0].properties.map(it => "{it.name}={it.value}").join(" ")
+}
+
+test "component sets are found at any depth" {
+  set = one_variant(`"opacity":1`)
+  source = `{"nodes":{"1:2":{"document":{"children":[` + set + `,{"children":[` + set + `]}]}}}}`
+  expect read_components(source).map(component => component.name) == ["Button", "Button"]
+  expect read_components(`{"type":"FRAME"}`).is_empty()
+}
+
+test "layers keep their nesting" {
+  source = one_variant(`"children":[{"name":"Row","children":[{"name":"Icon"}]},{"name":"Ring"}]`)
+  components = read_components(source)
+  expect components[0].variants[0].layers.map(layer => "{layer.name} {layer.children}")
+    == ["Size=S [1, 3]", "Row [2]", "Icon []", "Ring []"]
+}
+
+test "objects are taken apart, but colors and lists of numbers aren't" {
+  expect properties_of(`"style":{"weight":600,"size":14}`) == "style.size=14 style.weight=600"
+  expect properties_of(`"fills":[{"color":{"r":1,"g":0,"b":0}}]`)
+    == `fills[0].color={"b":0,"g":0,"r":1}`
+  expect properties_of(`"radii":[4, 4, 0, 0]`) == "radii=[4,4,0,0]"
+  expect properties_of(`"a.b":1,"a":{"b":2}`) == `"a.b"=1 a.b=2`
+}
+
+test "a number's spelling doesn't matter, and nothing is rounded" {
+  expect properties_of(`"a":8.0,"b":0.8e1,"c":8.00000000000000000001,"d":"8"`)
+    == `a=8 b=8 c=8.00000000000000000001 d="8"`
+}
+
+test "ids, places on the canvas and empty values aren't properties" {
+  expect properties_of(`"id":"1:2","absoluteBoundingBox":{"x":5,"y":9,"width":80}`)
+    == "absoluteBoundingBox.width=80"
+  expect properties_of(`"effects":[],"styles":{},"blend":null`) == ""
+}
+
+test "a damaged layer is refused, with its place" {
+  expect read_components(one_variant(`"children":[{}]`)) fails json.Error {
+    path: "children[0].children[0].name",
+    ..,
+  }
+
+  expect read_components(one_variant(`"children":3`)) fails json.Error {
+    path: "children[0].children",
+    ..,
+  }
+}

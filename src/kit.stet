@@ -1,0 +1,13 @@
+// What an interface kit is made of, whichever file it came from.
+
+pub data Component { name: Text, variants: List<Variant> }
+
+// The name gives the variant's choices, as in "Size=Small, State=Hover". The first layer is the
+// variant's own frame, which holds all the others.
+pub data Variant { name: Text, layers: List<Layer> }
+
+// `children` are positions in the variant's layers.
+pub data Layer { name: Text, properties: List<Property>, children: List<Size> }
+
+// The value is normalized JSON, so two values are the same exactly when their texts are.
+pub data Property { name: Text, value: Text }
