@@ -1,0 +1,20 @@
+// Sets of combinations, such as all those with Size=Large and Theme=Dark.
+import ./grid { Combination }
+
+pub data Pick { axis: Size, choice: Size }
+
+// The combinations that have all of these picks. Every other axis is free.
+pub type Selection = List<Pick>
+
+pub fn Pick.is_in(self, combination: [Size]) -> Bool { combination.get(@axis) == @choice }
+
+pub spec fn covers(selection: [Pick], combination: Combination) -> Bool {
+  every pick in selection {
+    pick.axis < combination.size and combination[pick.axis] == pick.choice
+  }
+}
+
+// Selects the combinations that agree with this one on these axes.
+pub fn alike_on(axes: [Size], combination: [Size]) -> Selection {
+  axes.map(axis => Pick { axis, choice: combination[axis] })
+}
