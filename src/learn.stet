@@ -1,0 +1,95 @@
+// Learns which axes govern a property, by finding the shortest account of its values.
+//
+// An account is a usual value, a line for each group that has another, and a line for each variant
+// that isn't with its group's majority. Each axis after the first costs a line too, or any slip
+// could be explained away by a rule that's narrow enough.
+import ./rule { Observation }
+import ./vote
+
+// How many sets of axes of each size are extended. Eight axes have at most 70 sets of one size, so
+// up to there every set is tried.
+const beam_width = 70
+
+// `groups` hold positions in the observations.
+data Candidate { axes: List<Size>, groups: List<List<Size>>, lines: Int, exceptions: Int }
+
+fn Candidate.new(
+  take axes: List<Size>,
+  take groups: List<List<Size>>,
+  values: [Size],
+) -> Candidate {
+  var groups_with = Map<Size, Int>(), exceptions = values.size
+  for group in groups {
+    votes = group.map(at => values[at])
+    majority = vote.strict_majority(votes) else continue
+    groups_with.increment(majority)
+    exceptions -= votes.count(value => value == majority)
+  }
+
+  counts = groups_with.values()
+  unusual_groups = counts.sum() - (counts.max() else 0)
+  lines = unusual_groups + exceptions + max(axes.size - 1, 0)
+  Candidate { axes, groups, lines, exceptions }
+}
+
+// Lower is better. What more than a third of the variants break isn't a pattern, so it comes last.
+// Of two equally short accounts, the one that accuses fewer variants wins.
+fn Candidate.rank(self, variant_count: Size) -> (Bool, Int, Int, Size, List<Size>) {
+  (3 * @exceptions > variant_count, @lines, @exceptions, @axes.size, @axes)
+}
+
+pub fn governing_axes(observations: [Observation]) -> List<Size> {
+  values = number_values(observations)
+  varying = varying_axes(observations)
+  var best = Candidate([], [List.filled_by(values.size, at => Size(at))], values)
+  var beam: List<Candidate> = [best]
+
+  // With one more axis, an account has at least as many lines as the beam's have axes.
+  while best.lines > 0 and beam.first() is some(leader) and leader.axes.size <= best.lines {
+    beam = extend(beam, varying, observations, values)
+    beam.sort_by(candidate => candidate.rank(values.size))
+    beam.truncate(beam_width)
+    if beam.first() is some(next) and next.rank(values.size) < best.rank(values.size) {
+      best = next
+    }
+  }
+
+  best.axes
+}
+
+// Returns every candidate that has one more axis than one of these.
+fn extend(
+  beam: [Candidate],
+  varying: [Size],
+  observations: [Observation],
+  values: [Size],
+) -> List<Candidate> {
+  var extended = List<Candidate>(), tried = Set<List<Size>>()
+  for candidate in beam {
+    for axis in varying {
+      axes = (candidate.axes + [axis]).sorted()
+      if candidate.axes.has(axis) or tried.has(axes) { continue }
+      tried.add(axes)
+      groups = candidate.groups.flat_map(group => {
+        group.group_by(at => observations[at].combination[axis]).values()
+      })
+
+      extended.push(Candidate(axes, groups, values))
+    }
+  }
+
+  extended
+}
+
+// Gives equal values equal numbers, which are quicker to compare.
+fn number_values(observations: [Observation]) -> List<Size> {
+  var numbers = Map<rule.Value, Size>()
+  observations.map(it => numbers.get_or_insert(it.value, numbers.size))
+}
+
+fn varying_axes(observations: [Observation]) -> List<Size> {
+  first = observations.first() else return []
+  List
+    .filled_by(first.combination.size, axis => Size(axis))
+    .filter(axis => observations.any(it => it.combination[axis] != first.combination[axis]))
+}
