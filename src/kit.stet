@@ -11,3 +11,8 @@ pub data Layer { name: Text, properties: List<Property>, children: List<Size> }
 
 // The value is normalized JSON, so two values are the same exactly when their texts are.
 pub data Property { name: Text, value: Text }
+
+pub fn Layer.property(self, name: Str) -> Str? {
+  property = try @properties.first_where(it => it.name == name)
+  property.value
+}

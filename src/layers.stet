@@ -1,0 +1,150 @@
+// Works out which layers are the same layer in different variants, though some variants lack it, or
+// have it in another position or under another name.
+import ./grid { Placed }
+import ./kit { Layer }
+import ./pairing { Fit }
+
+// A layer of one variant. `variant` is a position among the placed variants.
+pub data Occurrence { variant: Size, layer: read Layer }
+
+// One layer of the component, in each variant that has it. `path` leads to it from the frame by
+// the commonest names, and `parent` is a position among the slots.
+pub data Slot { path: List<Text>, parent: Size?, occurrences: List<Occurrence> }
+
+// Returns the frame first, and each layer before those that are inside it.
+pub fn match_layers(placed: [Placed]) -> List<Slot> {
+  frames = List.filled_by(placed.size, at => Occurrence {
+    variant: at,
+    layer: placed[at].variant.layers[0],
+  })
+
+  var slots = List<Slot>()
+  var pending: List<Slot> = [Slot { path: [], parent: none, occurrences: frames }]
+  while pending.pop() is some(slot) {
+    columns = align(slot.occurrences.map(parent => children_of(parent, placed)))
+    labels = label_columns(columns)
+    for at, column in reverse columns {
+      pending.push(Slot { path: slot.path + [labels[at]], parent: slots.size, occurrences: column })
+    }
+
+    slots.push(slot)
+  }
+
+  slots
+}
+
+// Children are lined up as in a table, with a row for each variant and a column for each layer.
+type Row = List<Occurrence>
+type Column = List<Occurrence>
+
+fn children_of(parent: Occurrence, placed: [Placed]) -> Row {
+  parent.layer.children.map(child => {
+    Occurrence { variant: parent.variant, layer: placed[parent.variant].variant.layers[child] }
+  })
+}
+
+fn names(occurrences: [Occurrence]) -> List<Text> { occurrences.map(it => it.layer.name) }
+
+fn heading(column: [Occurrence]) -> Str { column[0].layer.name }
+
+fn align(take rows: List<Row>) -> List<Column> {
+  // The commonest rows go first, so that the odd ones are fitted to them.
+  var counts = Map<List<Text>, Int>()
+  for row in rows { counts.increment(names(row)) }
+  rows.sort_by(row => -counts[names(row)])
+
+  lineups = counts.keys()
+  var columns = List<Column>()
+  for row in take rows { columns = add_row(columns, row, lineups) }
+  for edit column in columns { column.sort_by(it => it.variant) }
+  columns
+}
+
+// `lineups` has each different list of names that a row has.
+fn add_row(take columns: List<Column>, take row: Row, lineups: [List<Text>]) -> List<Column> {
+  steps = pair_up(columns, row, lineups)
+  var column_of = Map<Size, Size>(), strays = List<Size>(), vacancies = List<Size>()
+  for step in steps {
+    match step {
+      :both(column, child) => column_of[child] = column
+      :left(column) => vacancies.push(column)
+      :right(child) => strays.push(child)
+    }
+  }
+
+  // A layer that only moved is out of order, so it's found by its name.
+  for child in strays {
+    found = vacancies.find_where(it => heading(columns[it]) == row[child].layer.name) else continue
+    column_of[child] = vacancies.remove(found)
+  }
+
+  for child, column in column_of { columns[column].push(row[child]) }
+
+  var merged = List<Column>()
+  for step in steps {
+    match step {
+      :both(column, _) | :left(column) => merged.push(replace(edit columns[column], []))
+      :right(child) => if not column_of.has(child) { merged.push([row[child]]) }
+    }
+  }
+
+  merged
+}
+
+// Pairs columns with a row's layers, in order. A layer may pair with a column of another name only
+// if there aren't enough columns of its name, and there aren't enough layers of the column's.
+fn pair_up(columns: [Column], row: [Occurrence], lineups: [List<Text>]) -> List<pairing.Step> {
+  headings: List<Text> = columns.map(column => copy heading(column))
+  if headings == names(row) {
+    return List.filled_by(row.size, at => pairing.Step.both(at, at))
+  }
+
+  var surplus = Map<Text, Int>()
+  for child in row { surplus.increment(child.layer.name) }
+  for name in headings { surplus.get_or_insert(name, 0) -= 1 }
+
+  pairing.best_in_order(columns.size, row.size, (at, child) => {
+    column = columns[at]
+    layer = row[child].layer
+    if layer.name == headings[at] {
+      return Fit { names: 1, likeness: likeness(layer, column[0].layer) }
+    }
+
+    may_be_renamed = surplus[layer.name] > 0
+      and surplus[headings[at]] < 0
+      and column.any(other => is_same_kind(layer, other.layer))
+      and not appears_beside(layer.name, headings[at], headings, lineups)
+    if not may_be_renamed { return none }
+    Fit { renames: 1, likeness: likeness(layer, column[0].layer), popularity: column.size }
+  })
+}
+
+// A spinner in an icon's place is an instance of another component, and not a renamed icon.
+fn is_same_kind(a: Layer, b: Layer) -> Bool {
+  ["type", "componentId"].all(name => a.property(name) == b.property(name))
+}
+
+// A name can't be another's new name if some variant has it as well as all that have the other.
+fn appears_beside(name: Str, other: Str, headings: [Text], lineups: [List<Text>]) -> Bool {
+  needed = headings.count(it => it == other)
+  lineups.any(lineup => lineup.any(it => it == name) and lineup.count(it => it == other) >= needed)
+}
+
+fn likeness(a: Layer, b: Layer) -> Int {
+  a.properties.count(property => b.properties.has(property))
+}
+
+// Labels each column by its commonest name, with a number if an earlier one has that name too.
+fn label_columns(columns: [Column]) -> List<Text> {
+  var labels = List<Text>(), uses = Map<Text, Int>()
+  for column in columns {
+    sorted_names = names(column).sorted()
+    runs = sorted_names.chunks_by(it => it[..])
+    longest = runs.max_by(run => run.size) else panic("a column begins with one layer")
+    name = longest[0]
+    uses.increment(name)
+    labels.push(if uses[name] == 1 { name } else { "{name} #{uses[name]}" })
+  }
+
+  labels
+}

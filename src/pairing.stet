@@ -1,0 +1,48 @@
+// Pairs the items of two lists without changing their order. A plain diff won't do for layers: if
+// the first of three named "Dot" is renamed, it slides the other two along by one.
+
+// How well a pair of layers fits, or the sum for several pairs. Earlier fields count first.
+pub data Fit { names: Int = 0, renames: Int = 0, likeness: Int = 0, popularity: Int = 0 }
+
+Fit is Ordered
+
+fn Fit.plus(self, other: Fit) -> Fit {
+  Fit {
+    names: @names + other.names,
+    renames: @renames + other.renames,
+    likeness: @likeness + other.likeness,
+    popularity: @popularity + other.popularity,
+  }
+}
+
+// A pair, or an item that's left over, by position.
+pub type Step = both(left: Size, right: Size) | left(Size) | right(Size)
+
+// Covers both lists, with the best total fit. `fit` returns none for items that can't be paired.
+pub fn best_in_order(left_size: Size, right_size: Size, fit: fn(Size, Size) -> Fit?) -> List<Step> {
+  // best[i][j] is the best total for the left items from i on, and the right items from j on.
+  var best = List.filled(left_size + 1, List.filled(right_size + 1, Fit {}))
+  for i in reverse 0..left_size {
+    for j in reverse 0..right_size {
+      best[i][j] = max(best[i + 1][j], best[i][j + 1])
+      if fit(i, j) is some(pair) { best[i][j] = max(best[i][j], pair.plus(best[i + 1][j + 1])) }
+    }
+  }
+
+  var steps = List<Step>(), left = 0, right = 0
+  while left < left_size or right < right_size {
+    if left < left_size and best[left][right] == best[left + 1][right] {
+      steps.push(:left(left))
+      left += 1
+    } else if right < right_size and best[left][right] == best[left][right + 1] {
+      steps.push(:right(right))
+      right += 1
+    } else {
+      steps.push(:both(left, right))
+      left += 1
+      right += 1
+    }
+  }
+
+  steps
+}
