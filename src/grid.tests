@@ -1,4 +1,8 @@
-fn grid_of(names: [Str]) -> Grid { Grid(names.map(name => Variant { name, layers: [] })) }
+import ./kit { Layer }
+
+const frame = Layer { name: "", properties: [], children: [] }
+
+fn grid_of(names: [Str]) -> Grid { Grid(names.map(name => Variant { name, layers: [frame] })) }
 
 test "axes come from the names, whatever their order and spacing" {
   grid = grid_of(["State=Rest, Size=S", "Size = L,State=Rest"])

@@ -5,12 +5,19 @@ pub data Component { name: Text, variants: List<Variant> }
 // The name gives the variant's choices, as in "Size=Small, State=Hover". The first layer is the
 // variant's own frame, which holds all the others.
 pub data Variant { name: Text, layers: List<Layer> }
+  where layers.size > 0 and every at, layer in layers {
+    every child in layer.children { at < child < layers.size }
+  }
 
 // `children` are positions in the variant's layers.
 pub data Layer { name: Text, properties: List<Property>, children: List<Size> }
 
 // The value is normalized JSON, so two values are the same exactly when their texts are.
 pub data Property { name: Text, value: Text }
+
+Variant is Ordered
+Layer is Ordered
+Property is Ordered
 
 pub fn Layer.property(self, name: Str) -> Str? {
   property = try @properties.first_where(it => it.name == name)

@@ -1,0 +1,53 @@
+// Checks one component.
+import ./grid { Axis, Combination, Duplicate, Grid }
+import ./kit { Component, Variant }
+import ./patterns { Pattern, find_patterns }
+
+// All that was learned and found. The report is written from this alone.
+pub data Review {
+  component: Text,
+  axes: List<Axis>,
+  drawn: List<Combination>,
+  misnamed: List<Text>,
+  duplicates: List<Duplicate>,
+  patterns: List<Pattern>,
+}
+
+pub fn Review.new(component: Component) -> Review {
+  review_in_order(component.name, standard_order(component.variants))
+}
+
+// Reordering the variants changes nothing in the review, so it can't change who is blamed.
+pub proof fn order_is_ignored(a: Component, b: Component) {
+  require a.name == b.name, is_permutation(a.variants, b.variants)
+  claim if Review(a) returns first and Review(b) returns second { first == second }
+
+  permutation_sorted(standard_order(a.variants), standard_order(b.variants), (x, y) => x < y)
+}
+
+// Sorts by whole contents, since two variants may have the same name.
+fn standard_order(variants: [Variant]) -> List<Variant> {
+  claim is_permutation(result, variants)
+  claim result.sorted((x, y) => x < y)
+
+  proof variants_can_be_sorted(variants)
+  var ordered = copy variants
+  ordered.sort_with((x, y) => x < y)
+  ordered
+}
+
+proof fn variants_can_be_sorted(variants: [Variant]) {
+  claim is_strict_weak_order(variants, (x, y) => x < y)
+}
+
+fn review_in_order(component: Str, take variants: List<Variant>) -> Review {
+  grid = Grid(variants)
+  Review {
+    component,
+    axes: grid.axes,
+    drawn: grid.combinations(),
+    misnamed: grid.misnamed,
+    duplicates: grid.duplicates(),
+    patterns: find_patterns(grid.placed),
+  }
+}
