@@ -4,13 +4,16 @@ import io
 import system
 import ./export
 import ./kit { Component }
+import ./report { Report }
+import ./review { Review }
 
 // Finds the variants in an interface kit that are missing or break the pattern.
 data Options {
   kit: cli.FileOrDash,  // the kit's JSON export, or - for standard input
+  all: Bool,            // show every item of a long list
 }
 
-Options is cli.Cli { kit as "KIT" }
+Options is cli.Cli { kit as "KIT", all as "-a --all" }
 
 // The kit couldn't be checked.
 type BadInput { message: Text }
@@ -33,11 +36,10 @@ fn read_kit(file: cli.FileOrDash) -> List<Component> {
 }
 
 fn run(options: Options) -> u8 {
-  for component in read_kit(options.kit) {
-    Console.print("{component.name}: {component.variants.size.with_noun("variant", "variants")}")
-  }
-
-  0
+  reviews = read_kit(options.kit).map(component => Review(component))
+  report = Report(reviews, options.all)
+  Console.print(report.text.trim_end())
+  if report.finding_count == 0 { 0 } else { 1 }
 }
 
 fn main() -> u8 {

@@ -1,0 +1,89 @@
+// Turns a review into findings, each with its evidence.
+import json
+import ./grid { Axis }
+import ./patterns { Subject }
+import ./review { Review }
+import ./rule { Group, Observation }
+import ./wording { combination_text, selection_text, subject_text, value_text_among }
+
+pub data Finding { title: Text, parts: List<Part> }
+
+// A statement, and the variants or values that it's about.
+pub data Part { heading: Text, items: List<Text> = [] }
+
+// Findings are passed on one at a time, since each may name most of the variants.
+pub fn each_finding(review: Review, found: fn(Finding)) {
+  if not review.misnamed.is_empty() { found(misnamed(review)) }
+  for duplicate in review.duplicates {
+    found(Finding {
+      title: "Duplicate: {combination_text(review.axes, duplicate.combination)}",
+      parts: [Part { heading: "found {duplicate.copies} variants, and expected 1" }],
+    })
+  }
+
+  for pattern in review.patterns {
+    for group in pattern.rule.groups {
+      if not group.is_unanimous() { found(disagreement(review.axes, pattern.subject, group)) }
+    }
+  }
+}
+
+fn misnamed(review: Review) -> Finding {
+  names = Part {
+    heading: "found these names, and didn't check their variants",
+    items: review.misnamed.map(name => json.quote(name)),
+  }
+
+  expected = if review.axes.is_empty() {
+    Part { heading: "no axes are expected, since no list of Axis=Choice pairs has a majority" }
+  } else {
+    Part {
+      heading: "expected a choice for exactly {review.axes.map(axis => axis.name).join(", ")}, as in",
+      items: review.drawn.map(combination => combination_text(review.axes, combination)),
+    }
+  }
+
+  Finding { title: "Misnamed: {variant_count(review.misnamed.size)}", parts: [names, expected] }
+}
+
+fn disagreement(axes: [Axis], subject: Subject, group: Group) -> Finding {
+  values = Set.of(group.members.map(it => it.value)).keys()
+  expected = group.expected else {
+    verdict = Part {
+      heading: "no value is expected, since none has a majority of {comparable(axes, group)}",
+    }
+
+    return Finding {
+      title: "Split: {subject_text(subject)}",
+      parts: found_values(axes, group.members, values) + [verdict],
+    }
+  }
+
+  siblings = group.siblings()
+  support = Part {
+    heading: "expected {value_text_among(expected, values)}, as in {siblings.size} of {comparable(axes, group)}",
+    items: names(axes, siblings),
+  }
+
+  Finding {
+    title: "Odd: {subject_text(subject)}",
+    parts: found_values(axes, group.blamed(), values) + [support],
+  }
+}
+
+fn found_values(axes: [Axis], members: [Observation], values: [rule.Value]) -> List<Part> {
+  members.group_by(it => it.value).map((value, holders) => {
+    Part { heading: "found {value_text_among(value, values)} in", items: names(axes, holders) }
+  })
+}
+
+fn comparable(axes: [Axis], group: Group) -> Text {
+  count = group.members.size.with_noun("comparable variant", "comparable variants")
+  if group.scope.is_empty() { count } else { "{count} with {selection_text(axes, group.scope)}" }
+}
+
+fn names(axes: [Axis], members: [Observation]) -> List<Text> {
+  members.map(it => combination_text(axes, it.combination))
+}
+
+pub fn variant_count(count: Int) -> Text { count.with_noun("variant", "variants") }

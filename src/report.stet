@@ -1,0 +1,63 @@
+// Lays out what was learned and found, for a terminal.
+import printf
+import ./findings { Part, each_finding, variant_count }
+import ./review { Review }
+import ./wording { subject_text }
+
+// How many items of a list are shown, unless the reader asks for them all.
+const brief_items = 3
+
+pub type Report {
+  shows_all: Bool,
+  pub readonly text: Text = "",
+  pub readonly finding_count: Int = 0,
+}
+
+pub fn Report.new(reviews: [Review], shows_all: Bool) -> Report {
+  var report = Report { shows_all }
+  for review in reviews { report.add_review(review) }
+  count = report.finding_count.with_noun("finding", "findings")
+  report.add_line("{count} in {reviews.size.with_noun("component", "components")}")
+  report
+}
+
+fn Report.add_review(edit self, review: Review) {
+  @add_line("{review.component}: {variant_count(review.drawn.size + review.misnamed.size)}")
+  for part in learned_parts(review) { @add_part("  ", part) }
+  @add_line("")
+
+  each_finding(review, finding => {
+    @finding_count += 1
+    @add_line("  {finding.title}")
+    for part in finding.parts { @add_part("    ", part) }
+    @add_line("")
+  })
+}
+
+// Lists what each set of axes governs. Names are left out, since they aren't learned.
+fn learned_parts(review: Review) -> List<Part> {
+  var subjects = Map<List<Size>, List<Text>>()
+  for pattern in review.patterns {
+    if pattern.subject.aspect is :name { continue }
+    subjects.get_or_insert(pattern.rule.axes, []).push(subject_text(pattern.subject))
+  }
+
+  subjects.keys().sorted_by(axes => (axes.is_empty(), axes.size, axes[..])).map(axes => {
+    names = axes.map(axis => review.axes[axis].name).join(" and ")
+    heading: Text = if axes.is_empty() { "The same throughout" } else { "Depends on {names}" }
+    Part { heading, items: subjects[axes] }
+  })
+}
+
+fn Report.add_part(edit self, indent: Str, part: Part) {
+  @add_line("{indent}{part.heading}")
+
+  // One more item takes no more room than saying that there's one more.
+  is_cut = not @shows_all and part.items.size > brief_items + 1
+  shown = if is_cut { brief_items } else { part.items.size }
+  for item in part.items[..shown] { @add_line("{indent}  {item}") }
+  if is_cut { @add_line("{indent}  and {part.items.size - shown} more") }
+}
+
+// Names come from the kit, so they mustn't be able to control the terminal or start a line.
+fn Report.add_line(edit self, line: Str) { @text.add("{printf.replace_control_chars(line)}\n") }

@@ -1,0 +1,96 @@
+import ./kit { Component }
+import ./samples { button, remove_label, rename_label, set_padding }
+
+fn report_on(component: Component, shows_all: Bool = false) -> Text {
+  Report([Review(component)], shows_all).text
+}
+
+// What lies between the learned rules and the total, without its indent.
+fn findings_in(component: Component) -> Text {
+  paragraphs = report_on(component).split_text("\n\n").map(it => copy it)
+  paragraphs[1..paragraphs.size - 1].join("\n").replace("\n  ", "\n").trim()
+}
+
+test "a faultless kit has only its rules" {
+  expect report_on(button()) == """
+    Button: 9 variants
+      Depends on Size
+        padding
+      Depends on State
+        opacity of Label
+      The same throughout
+        layer Label
+
+    0 findings in 1 component
+
+    """
+}
+
+test "an odd value comes with the expected one and its siblings" {
+  var component = button()
+  set_padding(edit component.variants[0], "9")
+  expect findings_in(component) == """
+    Odd: padding
+      found 9 in
+        Size=S, State=Rest
+      expected 8, as in 2 of 3 comparable variants with Size=S
+        Size=S, State=Hover
+        Size=S, State=Off
+    """
+}
+
+test "without a majority, no value is offered" {
+  var component = button()
+  set_padding(edit component.variants[0], "9")
+  component.variants[1].layers[0].properties.clear()
+  expect findings_in(component) == """
+    Split: padding
+      found not set in
+        Size=S, State=Hover
+      found 8 in
+        Size=S, State=Off
+      found 9 in
+        Size=S, State=Rest
+      no value is expected, since none has a majority of 3 comparable variants with Size=S
+    """
+}
+
+test "a renamed layer is found, and a long list is cut unless all is asked for" {
+  var component = button()
+  rename_label(edit component.variants[0], "Text")
+  expect findings_in(component) == """
+    Odd: name of layer Label
+      found "Text" in
+        Size=S, State=Rest
+      expected "Label", as in 8 of 9 comparable variants
+        Size=L, State=Hover
+        Size=L, State=Off
+        Size=L, State=Rest
+        and 5 more
+    """
+  expect report_on(component, shows_all: true).count("Size=") == 9
+}
+
+test "a lost layer, a duplicate and a misnamed variant are found" {
+  var component = button()
+  component.variants.push(component.variants[1])
+  component.variants.push(component.variants[1])
+  component.variants[10].name = "Copy"
+  remove_label(edit component.variants[0])
+  expect findings_in(component).lines().filter(line => not line.starts_with("    ")).join("\n")
+    == """
+      Misnamed: 1 variant
+        found these names, and didn't check their variants
+        expected a choice for exactly Size, State, as in
+      Duplicate: Size=S, State=Hover
+        found 2 variants, and expected 1
+      Odd: layer Label
+        found absent in
+        expected present, as in 9 of 10 comparable variants
+      """
+}
+
+test "a name can't control the terminal" {
+  expect report_on(Component { name: "a\u{1b}[2J\nb", variants: [] })
+    == "a\u{fffd}[2J\u{fffd}b: 0 variants\n\n0 findings in 1 component\n"
+}
