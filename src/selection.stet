@@ -18,3 +18,12 @@ pub spec fn covers(selection: [Pick], combination: Combination) -> Bool {
 pub fn alike_on(axes: [Size], combination: [Size]) -> Selection {
   axes.map(axis => Pick { axis, choice: combination[axis] })
 }
+
+// Selects just this combination.
+pub fn only(combination: Combination) -> Selection {
+  claim every other: Combination {
+    if other.size == combination.size { covers(result, other) == (other == combination) }
+  }
+
+  List.filled_by(combination.size, axis => Pick { axis, choice: combination[axis] })
+}

@@ -1,9 +1,9 @@
 // How variants, layers and values are written for a reader.
 import json
-import ./grid { Axis }
+import ./grid { Axis, Combination }
 import ./patterns { Subject }
 import ./rule { Value }
-import ./selection { Pick }
+import ./selection { Pick, only }
 
 pub fn selection_text(axes: [Axis], selection: [Pick]) -> Text {
   selection
@@ -12,11 +12,8 @@ pub fn selection_text(axes: [Axis], selection: [Pick]) -> Text {
     .join(", ")
 }
 
-pub fn combination_text(axes: [Axis], combination: [Size]) -> Text {
-  selection_text(axes, List.filled_by(combination.size, axis => Pick {
-    axis,
-    choice: combination[axis],
-  }))
+pub fn combination_text(axes: [Axis], combination: Combination) -> Text {
+  selection_text(axes, only(combination))
 }
 
 pub fn subject_text(subject: Subject) -> Text {
