@@ -1,10 +1,12 @@
 // Turns a review into findings, each with its evidence.
 import json
+import ./forecast { Forecast }
 import ./grid { Axis }
 import ./patterns { Subject }
 import ./review { Review }
 import ./rule { Group, Observation }
-import ./wording { combination_text, selection_text, subject_text, value_text_among }
+import ./selection { Pick }
+import ./wording { combination_text, selection_text, subject_text, value_text, value_text_among }
 
 pub data Finding { title: Text, parts: List<Part> }
 
@@ -26,6 +28,11 @@ pub fn each_finding(review: Review, found: fn(Finding)) {
       if not group.is_unanimous() { found(disagreement(review.axes, pattern.subject, group)) }
     }
   }
+
+  // Without axes there is no combination to name.
+  if review.gaps.is_empty() or review.axes.is_empty() { return }
+  forecast = Forecast(review.patterns)
+  for gap in review.gaps { found(missing(review.axes, gap, forecast)) }
 }
 
 fn misnamed(review: Review) -> Finding {
@@ -48,10 +55,9 @@ fn misnamed(review: Review) -> Finding {
 
 fn disagreement(axes: [Axis], subject: Subject, group: Group) -> Finding {
   values = Set.of(group.members.map(it => it.value)).keys()
+  whole = comparable(axes, group.members.size, group.scope)
   expected = group.expected else {
-    verdict = Part {
-      heading: "no value is expected, since none has a majority of {comparable(axes, group)}",
-    }
+    verdict = Part { heading: "no value is expected, since none has a majority of {whole}" }
 
     return Finding {
       title: "Split: {subject_text(subject)}",
@@ -61,7 +67,7 @@ fn disagreement(axes: [Axis], subject: Subject, group: Group) -> Finding {
 
   siblings = group.siblings()
   support = Part {
-    heading: "expected {value_text_among(expected, values)}, as in {siblings.size} of {comparable(axes, group)}",
+    heading: "expected {value_text_among(expected, values)}, as in {siblings.size} of {whole}",
     items: names(axes, siblings),
   }
 
@@ -77,9 +83,40 @@ fn found_values(axes: [Axis], members: [Observation], values: [rule.Value]) -> L
   })
 }
 
-fn comparable(axes: [Axis], group: Group) -> Text {
-  count = group.members.size.with_noun("comparable variant", "comparable variants")
-  if group.scope.is_empty() { count } else { "{count} with {selection_text(axes, group.scope)}" }
+fn missing(axes: [Axis], gap: [Pick], forecast: Forecast) -> Finding {
+  var parts = List<Part>()
+  forecast.each_for(gap, (support, expectations) => {
+    parts.push(Part {
+      heading: "expected",
+      items: expectations.map(it => "{subject_text(it.subject)}: {value_text(it.value)}"),
+    })
+
+    parts.push(Part {
+      heading: "as in {support.siblings.size} of {comparable(axes, support.comparable, support.scope)}",
+      items: support.siblings.map(sibling => combination_text(axes, sibling)),
+    })
+  })
+
+  if parts.is_empty() {
+    parts.push(Part { heading: "no value is expected, since no majority applies" })
+  }
+
+  Finding { title: "Missing: {gap_text(axes, gap)}", parts }
+}
+
+fn gap_text(axes: [Axis], gap: [Pick]) -> Text {
+  var free = List<Text>()
+  for at, axis in axes {
+    if axis.choices.size > 1 and gap.all(pick => pick.axis != at) { free.push(axis.name) }
+  }
+
+  picks = selection_text(axes, gap)
+  if free.is_empty() { picks } else { "{picks}, for every {free.join(" and ")}" }
+}
+
+fn comparable(axes: [Axis], count: Size, scope: [Pick]) -> Text {
+  variants = count.with_noun("comparable variant", "comparable variants")
+  if scope.is_empty() { variants } else { "{variants} with {selection_text(axes, scope)}" }
 }
 
 fn names(axes: [Axis], members: [Observation]) -> List<Text> {

@@ -90,6 +90,46 @@ test "a lost layer, a duplicate and a misnamed variant are found" {
       """
 }
 
+test "a missing variant comes with the values that it should have" {
+  var component = button()
+  component.variants.truncate(8)
+  expect findings_in(component) == """
+    Missing: Size=L, State=Off
+      expected
+        padding: 16
+      as in 2 of 2 comparable variants with Size=L
+        Size=L, State=Hover
+        Size=L, State=Rest
+      expected
+        opacity of Label: 0.4
+      as in 2 of 2 comparable variants with State=Off
+        Size=M, State=Off
+        Size=S, State=Off
+      expected
+        layer Label: present
+      as in 8 of 8 comparable variants
+        Size=L, State=Hover
+        Size=L, State=Rest
+        Size=M, State=Hover
+        and 5 more
+    """
+}
+
+test "a missing variant isn't given a value that's split, or one for a layer it wouldn't have" {
+  var component = button()
+  component.variants.truncate(8)
+  set_padding(edit component.variants[6], "17")
+  for at in 6..8 { remove_label(edit component.variants[at]) }
+  expect findings_in(component).cut_text("Missing: ").1 == """
+    Size=L, State=Off
+      expected
+        layer Label: absent
+      as in 2 of 2 comparable variants with Size=L
+        Size=L, State=Hover
+        Size=L, State=Rest
+    """
+}
+
 test "a name can't control the terminal" {
   expect report_on(Component { name: "a\u{1b}[2J\nb", variants: [] })
     == "a\u{fffd}[2J\u{fffd}b: 0 variants\n\n0 findings in 1 component\n"

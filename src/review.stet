@@ -1,7 +1,9 @@
 // Checks one component.
+import ./gaps { find_gaps }
 import ./grid { Axis, Combination, Duplicate, Grid }
 import ./kit { Component, Variant }
 import ./patterns { Pattern, find_patterns }
+import ./selection { Selection }
 
 // All that was learned and found. The report is written from this alone.
 pub data Review {
@@ -11,6 +13,7 @@ pub data Review {
   misnamed: List<Text>,
   duplicates: List<Duplicate>,
   patterns: List<Pattern>,
+  gaps: List<Selection>,
 }
 
 pub fn Review.new(component: Component) -> Review {
@@ -42,12 +45,14 @@ proof fn variants_can_be_sorted(variants: [Variant]) {
 
 fn review_in_order(component: Str, take variants: List<Variant>) -> Review {
   grid = Grid(variants)
+  drawn = grid.combinations()
   Review {
     component,
     axes: grid.axes,
-    drawn: grid.combinations(),
+    drawn,
     misnamed: grid.misnamed,
     duplicates: grid.duplicates(),
     patterns: find_patterns(grid.placed),
+    gaps: find_gaps(grid.axes, drawn, []),
   }
 }
