@@ -1,5 +1,5 @@
 // These tests run the real main on a simulated machine.
-import server/scenarios { CommandResult, run_command }
+import server/scenarios { CommandResult, run_command, write_file }
 
 fn with_tool(scene: fn()) { scenarios.run(main, autostart: false, scene) }
 
@@ -21,5 +21,47 @@ test "a kit that can't be read exits with 2" with scenarios {
     expect run_command("-", input: `{"type":"COMPONENT_SET","name":"Tag"}`)
       == refusal(`-: "children": is needed`)
     expect run_command("-", input: "[").exit_code == 2
+  })
+}
+
+const three_tags = `{"type":"COMPONENT_SET","name":"Tag","children":[`
+  + `{"name":"Size=S, State=On"},{"name":"Size=S, State=Off"},{"name":"Size=L, State=On"}]}`
+
+fn run_declaring(declarations: Str) -> CommandResult {
+  write_file("no.json", declarations)
+  run_command("- --impossible no.json", input: three_tags)
+}
+
+test "an impossible combination isn't reported missing" with scenarios {
+  with_tool(() => {
+    for choices in ["Size=L, State=Off", "State = Off,Size=L", "State=Off"] {
+      expect run_declaring(`{"Tag":["` + choices + `"]}`)
+        == CommandResult { stdout: "Tag: 3 variants\n\n0 findings in 1 component\n" }
+    }
+
+    other = run_declaring(`{"Tag":["Size=L, State=On"]}`)
+    expect other.exit_code == 1 and other.stdout.contains("Missing: Size=L, State=Off\n")
+  })
+}
+
+test "a misspelled declaration hides nothing, and gets a warning" with scenarios {
+  with_tool(() => {
+    for (name, choices) in [
+      ("Tab", "Size=L"),
+      ("Tag", "Size=L, Stat=Off"),
+      ("Tag", "Size=L, State=Of"),
+    ] {
+      outcome = run_declaring(`{"` + name + `":["` + choices + `"]}`)
+      expect outcome.exit_code == 1 and outcome.stdout.contains("Missing: Size=L, State=Off\n")
+      expect outcome.stderr
+        == "odd-button-out: warning: no component named {name} has the choices {choices}\n"
+    }
+  })
+}
+
+test "an empty declaration is refused, and not taken to cover everything" with scenarios {
+  with_tool(() => {
+    expect run_declaring(`{"Tag":[""]}`)
+      == refusal(`no.json: "Tag[0]": must be Axis=Choice pairs between commas, with no axis twice`)
   })
 }

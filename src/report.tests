@@ -2,7 +2,7 @@ import ./kit { Component }
 import ./samples { button, remove_label, rename_label, set_padding }
 
 fn report_on(component: Component, shows_all: Bool = false) -> Text {
-  Report([Review(component)], shows_all).text
+  Report([Review(component, [])], shows_all).text
 }
 
 // What lies between the learned rules and the total, without its indent.

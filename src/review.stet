@@ -1,6 +1,7 @@
 // Checks one component.
-import ./gaps { find_gaps }
+import ./gaps { any_covers, find_gaps, is_on }
 import ./grid { Axis, Combination, Duplicate, Grid }
+import ./impossible { Declaration }
 import ./kit { Component, Variant }
 import ./patterns { Pattern, find_patterns }
 import ./selection { Selection }
@@ -13,17 +14,27 @@ pub data Review {
   misnamed: List<Text>,
   duplicates: List<Duplicate>,
   patterns: List<Pattern>,
+  impossible: List<Selection>,
   gaps: List<Selection>,
 }
 
-pub fn Review.new(component: Component) -> Review {
-  review_in_order(component.name, standard_order(component.variants))
+pub fn Review.new(component: Component, declarations: [Declaration]) -> Review {
+  // What's missing is all that's neither drawn nor declared impossible, and nothing else.
+  claim every it: Combination {
+    if is_on(result.axes, it) {
+      any_covers(result.gaps, it) == not (result.drawn.has(it) or any_covers(result.impossible, it))
+    }
+  }
+
+  review_in_order(component.name, standard_order(component.variants), declarations)
 }
 
 // Reordering the variants changes nothing in the review, so it can't change who is blamed.
-pub proof fn order_is_ignored(a: Component, b: Component) {
+pub proof fn order_is_ignored(a: Component, b: Component, declarations: [Declaration]) {
   require a.name == b.name, is_permutation(a.variants, b.variants)
-  claim if Review(a) returns first and Review(b) returns second { first == second }
+  claim if Review(a, declarations) returns first and Review(b, declarations) returns second {
+    first == second
+  }
 
   permutation_sorted(standard_order(a.variants), standard_order(b.variants), (x, y) => x < y)
 }
@@ -43,9 +54,14 @@ proof fn variants_can_be_sorted(variants: [Variant]) {
   claim is_strict_weak_order(variants, (x, y) => x < y)
 }
 
-fn review_in_order(component: Str, take variants: List<Variant>) -> Review {
+fn review_in_order(
+  component: Str,
+  take variants: List<Variant>,
+  declarations: [Declaration],
+) -> Review {
   grid = Grid(variants)
   drawn = grid.combinations()
+  impossible = declarations.filter_map(it => it.selection_in(component, grid.axes))
   Review {
     component,
     axes: grid.axes,
@@ -53,6 +69,7 @@ fn review_in_order(component: Str, take variants: List<Variant>) -> Review {
     misnamed: grid.misnamed,
     duplicates: grid.duplicates(),
     patterns: find_patterns(grid.placed),
-    gaps: find_gaps(grid.axes, drawn, []),
+    impossible,
+    gaps: find_gaps(grid.axes, drawn, impossible),
   }
 }

@@ -2,7 +2,7 @@ import ./samples { button, remove_label, rename_label, set_padding }
 
 fn blamed_in(component: Component) -> List<Text> {
   var blamed = List<Text>()
-  for pattern in Review(component).patterns {
+  for pattern in Review(component, []).patterns {
     for group in pattern.rule.groups {
       for odd in group.blamed() { blamed.push("{pattern.subject.aspect} of {odd.combination}") }
     }
@@ -12,7 +12,7 @@ fn blamed_in(component: Component) -> List<Text> {
 }
 
 test "each property gets its own axes" {
-  expect Review(button()).patterns.map(it => "{it.subject.aspect} {it.rule.axes}")
+  expect Review(button(), []).patterns.map(it => "{it.subject.aspect} {it.rule.axes}")
     == [`property("padding") [0]`, "presence []", "name []", `property("opacity") [1]`]
   expect blamed_in(button()).is_empty()
 }
