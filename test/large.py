@@ -1,0 +1,100 @@
+#!/usr/bin/env python3
+"""Plants slips in a large kit, and checks that the built program reports those and no others.
+
+An argument sets the number of brands, each of which adds about 500 variants.
+"""
+import itertools
+import json
+import os
+import random
+import subprocess
+import sys
+
+BRANDS = int(sys.argv[1]) if len(sys.argv) > 1 else 2
+AXES = {
+    "Brand": [f"B{number}" for number in range(BRANDS)],
+    "Icon": ["No", "Yes"],
+    "Kind": ["Primary", "Secondary", "Ghost", "Link"],
+    "Shape": ["Round", "Square"],
+    "Size": ["S", "M", "L"],
+    "State": ["Rest", "Hover", "Pressed", "Focus", "Disabled", "Loading"],
+    "Theme": ["Light", "Dark"],
+}
+
+
+def draw(choices):
+    at = {axis: AXES[axis].index(choice) for axis, choice in choices.items()}
+    color = {"r": at["Kind"] / 4, "g": at["State"] / 6, "b": at["Theme"], "a": 1}
+    style = {"fontSize": 12 + 2 * at["Size"], "fontFamily": choices["Brand"], "fontWeight": 600}
+    width = 80 + 16 * at["Size"] + 20 * at["Icon"]
+    layers = [{"name": "Label", "type": "TEXT", "characters": "Button", "style": style}]
+    if choices["State"] == "Loading":
+        layers.insert(0, {"name": "Spinner", "type": "INSTANCE", "componentId": "1:2"})
+    elif choices["Icon"] == "Yes":
+        layers.insert(0, {"name": "Icon", "type": "INSTANCE", "componentId": "1:1"})
+    if choices["State"] == "Focus":
+        layers.append({"name": "Ring", "type": "RECTANGLE", "strokeWeight": 2})
+    return {
+        "name": ", ".join(f"{axis}={choice}" for axis, choice in choices.items()),
+        "type": "COMPONENT",
+        "absoluteBoundingBox": {"x": random.random(), "width": width},
+        "cornerRadius": 99 if choices["Shape"] == "Round" else 4 + at["Size"],
+        "fills": [{"type": "SOLID", "color": color}],
+        "itemSpacing": 8,
+        "opacity": 0.4 if choices["State"] == "Disabled" else None,
+        "paddingLeft": 8 + 4 * at["Size"],
+        "children": layers,
+    }
+
+
+def report_on(variants):
+    with open("kit.json", "w") as file:
+        json.dump({"type": "COMPONENT_SET", "name": "Button", "children": variants}, file)
+    command = [os.environ["PROGRAM"], "kit.json", "--impossible", "impossible.json", "--all"]
+    run = subprocess.run(command, capture_output=True, text=True, timeout=120)
+    assert (run.returncode, run.stderr) == (1, ""), run.stderr
+    return run.stdout
+
+
+def blame_in(report):
+    """Returns each finding's title, with the variants that it blames."""
+    findings = {}
+    for paragraph in report.split("\n\n")[1:-1]:
+        title, *lines = paragraph.split("\n    expected")[0].splitlines()
+        blamed = {line.strip() for line in lines if line.startswith("      ")}
+        findings.setdefault(title.strip(), set()).update(blamed)
+    return findings
+
+
+def label(variant):
+    return next(layer for layer in variant["children"] if layer["type"] == "TEXT")
+
+
+SLIPS = {
+    "paddingLeft": lambda it: it.update(paddingLeft=it["paddingLeft"] + 4),
+    "itemSpacing": lambda it: it.pop("itemSpacing"),
+    "opacity": lambda it: it.update(opacity=0.5),
+    "fills[0].color": lambda it: it["fills"][0]["color"].update(a=0.999),
+    "style.fontSize of Label": lambda it: label(it)["style"].update(fontSize=13),
+    "name of layer Label": lambda it: label(it).update(name="Text"),
+    "layer Label": lambda it: it["children"].remove(label(it)),
+}
+
+random.seed(1)
+with open("impossible.json", "w") as file:
+    json.dump({"Button": ["Kind=Link, State=Loading"]}, file)
+grid = [dict(zip(AXES, row)) for row in itertools.product(*AXES.values())]
+variants = [draw(it) for it in grid if (it["Kind"], it["State"]) != ("Link", "Loading")]
+random.shuffle(variants)
+
+expected = {f"Missing: {variants.pop()['name']}": set() for _ in range(3)}
+victims = iter(variants)
+for subject, spoil in SLIPS.items():
+    for variant in itertools.islice(victims, 3):
+        spoil(variant)
+        expected.setdefault(f"Odd: {subject}", set()).add(variant["name"])
+
+report = report_on(variants)
+assert blame_in(report) == expected, (blame_in(report), expected)
+random.shuffle(variants)
+assert report_on(variants) == report, "the order of the variants changed the report"
