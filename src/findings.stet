@@ -6,9 +6,16 @@ import ./patterns { Subject }
 import ./review { Review }
 import ./rule { Group, Observation }
 import ./selection { Pick }
-import ./wording { combination_text, selection_text, subject_text, value_text, value_text_among }
+import ./wording {
+  combination_text, list_text, selection_text, subject_text, value_text, value_text_among,
+}
 
-pub data Finding { title: Text, parts: List<Part> }
+// A missing variant has a value for everything, which would bury the other findings. This is room
+// for three sets of values, each with its siblings.
+const main_parts = 6
+
+// `details` are for a reader who asks to see everything.
+pub data Finding { title: Text, parts: List<Part>, details: List<Part> = [] }
 
 // A statement, and the variants or values that it's about.
 pub data Part { heading: Text, items: List<Text> = [] }
@@ -67,7 +74,7 @@ fn disagreement(axes: [Axis], subject: Subject, group: Group) -> Finding {
 
   siblings = group.siblings()
   support = Part {
-    heading: "expected {value_text_among(expected, values)}, as in {siblings.size} of {whole}",
+    heading: "expected {value_text_among(expected, values)}, as in {siblings.size.with_commas()} of {whole}",
     items: names(axes, siblings),
   }
 
@@ -92,7 +99,7 @@ fn missing(axes: [Axis], gap: [Pick], forecast: Forecast) -> Finding {
     })
 
     parts.push(Part {
-      heading: "as in {support.siblings.size} of {comparable(axes, support.comparable, support.scope)}",
+      heading: "as in {support.siblings.size.with_commas()} of {comparable(axes, support.comparable, support.scope)}",
       items: support.siblings.map(sibling => combination_text(axes, sibling)),
     })
   })
@@ -101,7 +108,8 @@ fn missing(axes: [Axis], gap: [Pick], forecast: Forecast) -> Finding {
     parts.push(Part { heading: "no value is expected, since no majority applies" })
   }
 
-  Finding { title: "Missing: {gap_text(axes, gap)}", parts }
+  details = parts.split_off(min(parts.size, main_parts))
+  Finding { title: "Missing: {gap_text(axes, gap)}", parts, details }
 }
 
 fn gap_text(axes: [Axis], gap: [Pick]) -> Text {
@@ -111,7 +119,7 @@ fn gap_text(axes: [Axis], gap: [Pick]) -> Text {
   }
 
   picks = selection_text(axes, gap)
-  if free.is_empty() { picks } else { "{picks}, for every {free.join(" and ")}" }
+  if free.is_empty() { picks } else { "{picks}, for every {list_text(free)}" }
 }
 
 fn comparable(axes: [Axis], count: Size, scope: [Pick]) -> Text {

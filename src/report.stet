@@ -2,7 +2,7 @@
 import printf
 import ./findings { Part, each_finding, variant_count }
 import ./review { Review }
-import ./wording { subject_text }
+import ./wording { list_text, subject_text }
 
 // How many items of a list are shown, unless the reader asks for them all.
 const brief_items = 3
@@ -30,6 +30,12 @@ fn Report.add_review(edit self, review: Review) {
     @finding_count += 1
     @add_line("  {finding.title}")
     for part in finding.parts { @add_part("    ", part) }
+    if @shows_all {
+      for part in finding.details { @add_part("    ", part) }
+    } else if not finding.details.is_empty() {
+      @add_line("    and more, which --all shows")
+    }
+
     @add_line("")
   })
 }
@@ -43,7 +49,7 @@ fn learned_parts(review: Review) -> List<Part> {
   }
 
   subjects.keys().sorted_by(axes => (axes.is_empty(), axes.size, axes[..])).map(axes => {
-    names = axes.map(axis => review.axes[axis].name).join(" and ")
+    names = list_text(axes.map(axis => review.axes[axis].name))
     heading: Text = if axes.is_empty() { "The same throughout" } else { "Depends on {names}" }
     Part { heading, items: subjects[axes] }
   })

@@ -1,4 +1,4 @@
-import ./kit { Component }
+import ./kit { Component, Property }
 import ./samples { button, remove_label, rename_label, set_padding }
 
 fn report_on(component: Component, shows_all: Bool = false) -> Text {
@@ -113,6 +113,31 @@ test "a missing variant comes with the values that it should have" {
         Size=M, State=Hover
         and 5 more
     """
+}
+
+test "a missing variant's lesser values are shown only on request" {
+  var component = button()
+  component.variants.truncate(8)
+  for at in 0..7 {
+    component.variants[at].layers[0].properties.push(Property { name: "radius", value: "4" })
+  }
+
+  expect findings_in(component).ends_with("\n  and more, which --all shows")
+  expect not report_on(component).contains("layer Label: present")
+  expect report_on(component, shows_all: true).contains("layer Label: present")
+}
+
+test "variants that are missing together are one finding" {
+  var variants = List<kit.Variant>()
+  for variant in button().variants[..8] {
+    for theme in ["Dark", "Light"] {
+      variants.push(kit.Variant { ..variant, name: "{variant.name}, Theme={theme}" })
+    }
+  }
+
+  text = findings_in(Component { name: "Button", variants })
+  expect text.starts_with("Missing: Size=L, State=Off, for every Theme\n")
+  expect text.count("Missing") == 1
 }
 
 test "a missing variant isn't given a value that's split, or one for a layer it wouldn't have" {

@@ -5,6 +5,13 @@ import ./patterns { Subject }
 import ./rule { Value }
 import ./selection { Pick, only }
 
+pub fn list_text(names: [Text]) -> Text {
+  if names.size < 2 { return names.join("") }
+  "{names[..names.size - 1].join(", ")} and {names[names.size - 1]}"
+}
+
+expect list_text(["Kind", "Size", "State"]) == "Kind, Size and State"
+
 pub fn selection_text(axes: [Axis], selection: [Pick]) -> Text {
   selection
     .sorted_by(pick => pick.axis)
