@@ -112,10 +112,16 @@ fn missing(axes: [Axis], gap: [Pick], forecast: Forecast) -> Finding {
   Finding { title: "Missing: {gap_text(axes, gap)}", parts, details }
 }
 
-fn gap_text(axes: [Axis], gap: [Pick]) -> Text {
+// A free axis that has only one choice is spelled out, as it would be in the variant's name.
+fn gap_text(axes: [Axis], take gap: List<Pick>) -> Text {
   var free = List<Text>()
   for at, axis in axes {
-    if axis.choices.size > 1 and gap.all(pick => pick.axis != at) { free.push(axis.name) }
+    if gap.any(pick => pick.axis == at) { continue }
+    if axis.choices.size == 1 {
+      gap.push(Pick { axis: at, choice: 0 })
+    } else {
+      free.push(axis.name)
+    }
   }
 
   picks = selection_text(axes, gap)

@@ -65,3 +65,13 @@ test "an empty declaration is refused, and not taken to cover everything" with s
       == refusal(`no.json: "Tag[0]": must be Axis=Choice pairs between commas, with no axis twice`)
   })
 }
+
+// Changes one byte of a valid export, or cuts the export there.
+test "a damaged export is refused or checked, and never crashes" (position: u16, new_byte: u8?) {
+  layers = `","fills":[{"color":{"r":1,"g":0,"b":0}}],"children":[{"name":"A","type":"TEXT"}]}`
+  var source = three_tags.replace(`n"}`, "n" + layers).into_bytes()
+  index = Int(position) % source.size
+  if new_byte is some(byte) { source[index] = byte } else { source.truncate(index) }
+  components = export.read_components(source) catch _ { return }
+  _ = Report(components.map(component => Review(component, [])), true)
+}
