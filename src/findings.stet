@@ -51,8 +51,9 @@ fn misnamed(review: Review) -> Finding {
   expected = if review.axes.is_empty() {
     Part { heading: "no axes are expected, since no list of Axis=Choice pairs has a majority" }
   } else {
+    axis_names = review.axes.map(axis => axis.name).join(", ")
     Part {
-      heading: "expected a choice for exactly {review.axes.map(axis => axis.name).join(", ")}, as in",
+      heading: "expected a choice for exactly {axis_names}, as in",
       items: review.drawn.map(combination => combination_text(review.axes, combination)),
     }
   }
@@ -73,8 +74,9 @@ fn disagreement(axes: [Axis], subject: Subject, group: Group) -> Finding {
   }
 
   siblings = group.siblings()
+  share = "{siblings.size.with_commas()} of {whole}"
   support = Part {
-    heading: "expected {value_text_among(expected, values)}, as in {siblings.size.with_commas()} of {whole}",
+    heading: "expected {value_text_among(expected, values)}, as in {share}",
     items: names(axes, siblings),
   }
 
@@ -98,8 +100,9 @@ fn missing(axes: [Axis], gap: [Pick], forecast: Forecast) -> Finding {
       items: expectations.map(it => "{subject_text(it.subject)}: {value_text(it.value)}"),
     })
 
+    whole = comparable(axes, support.comparable, support.scope)
     parts.push(Part {
-      heading: "as in {support.siblings.size.with_commas()} of {comparable(axes, support.comparable, support.scope)}",
+      heading: "as in {support.siblings.size.with_commas()} of {whole}",
       items: support.siblings.map(sibling => combination_text(axes, sibling)),
     })
   })

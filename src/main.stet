@@ -20,25 +20,25 @@ Options is cli.Cli {
   kit as "KIT", impossible as "-i --impossible FILE", all as "-a --all"
 }
 
-// The kit couldn't be checked.
-type BadInput { message: Text }
+// A file couldn't be read, or the report couldn't be written.
+type Failure { message: Text }
 
 // The error's own text is meant for a log, so it masks the names that would lead the user to it.
-fn bad_json(file_name: Str, error: json.Error) -> BadInput {
+fn bad_json(file_name: Str, error: json.Error) -> Failure {
   place: Text = if error.path.is_empty() { "" } else { "{json.quote(error.path)}: " }
-  BadInput { message: "{file_name}: {place}{error.reason}" }
+  Failure { message: "{file_name}: {place}{error.reason}" }
 }
 
 fn read_kit(file: cli.FileOrDash) -> List<Component> {
   source = io.reader_or_stdin(file.path()).read_all() catch e {
-    fail BadInput { message: "{e.unquoted()}" }
+    fail Failure { message: "{e.unquoted()}" }
   }
 
   components = export.read_components(source) catch e { fail bad_json(file.text(), e) }
 
   // Passing the wrong file mustn't look like a kit with no faults.
   if components.is_empty() {
-    fail BadInput { message: "{file.text()}: nothing in it has the type COMPONENT_SET" }
+    fail Failure { message: "{file.text()}: nothing in it has the type COMPONENT_SET" }
   }
 
   components
@@ -46,7 +46,7 @@ fn read_kit(file: cli.FileOrDash) -> List<Component> {
 
 fn read_impossible(file: cli.File?) -> List<Declaration> {
   named = file else return []
-  source = io.read(named.path()) catch e { fail BadInput { message: "{e.unquoted()}" } }
+  source = io.read(named.path()) catch e { fail Failure { message: "{e.unquoted()}" } }
   impossible.read_declarations(source) catch e { fail bad_json(named.text(), e) }
 }
 
@@ -63,7 +63,7 @@ fn run(options: Options) -> u8 {
   for declaration in declarations { warn_if_unused(declaration, reviews) }
 
   report = Report(reviews, options.all)
-  Console.print(report.text.trim_end())
+  io.write_stdout(report.text) catch e { fail Failure { message: "the report is incomplete: {e}" } }
   if report.finding_count == 0 { 0 } else { 1 }
 }
 

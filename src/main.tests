@@ -1,5 +1,5 @@
 // These tests run the real main on a simulated machine.
-import server/scenarios { CommandResult, run_command, write_file }
+import server/scenarios { CommandResult, run_command, start_command, write_file }
 
 fn with_tool(scene: fn()) { scenarios.run(main, autostart: false, scene) }
 
@@ -74,4 +74,13 @@ test "a damaged export is refused or checked, and never crashes" (position: u16,
   if new_byte is some(byte) { source[index] = byte } else { source.truncate(index) }
   components = export.read_components(source) catch _ { return }
   _ = Report(components.map(component => Review(component, [])), true)
+}
+
+test "a report that can't be written exits with 2" with scenarios {
+  with_tool(() => {
+    write_file("kit.json", three_tags)
+    process = start_command("kit.json")
+    process.close_output()
+    expect process.wait_for_exit(1m) == 2
+  })
 }

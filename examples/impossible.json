@@ -1,0 +1,1 @@
+{"Button": ["Size=Small, State=Loading"]}
