@@ -14,3 +14,40 @@
 3. A combination that I declared impossible is never reported missing, and nor is one that I drew.
 4. Every other combination of my choices is reported missing.
 5. Reordering the variants in my file never changes which one is blamed.
+
+## Other rules
+Values
+- Numbers are compared by exact value, with no tolerance: 8 is 8.0, but not 8.0001 or "8".
+- A property that's left out, null, `[]` or `{}` is "not set", which counts as a value.
+- Objects and lists of objects are compared part by part, as in `fills[0].color`. An `{r, g, b}` color
+  and any other list are compared whole.
+- A color is shown in hex, with its exact channels too if two in a disagreement would look the same.
+- Ids, canvas positions, override lists and prototype links aren't compared. src/export.stet lists them.
+
+Layers
+- A layer is taken to be a renamed one if it has the same place among its neighbors, the same `type`
+  and the same `componentId`, and no variant has both names as different layers.
+- A change in the order of layers isn't reported. A layer that moves to another parent is absent from
+  one and present in the other.
+- A layer's name and properties are compared only among the variants that have the layer, and its
+  presence among those that have its parent.
+
+Learning
+- Axes whose pattern more than a third of the variants break are chosen only if none do better.
+- Of equally brief descriptions, the one with fewer exceptions wins, then the one with fewer axes, and
+  then the first in alphabetical order.
+- With only one axis, any difference in a property is taken to be governed by it.
+- With up to eight axes, no set of them is overlooked. With more, only the 70 best sets of each size
+  are extended.
+
+Combinations
+- An axis's choices are those that some variant has, so a choice that no variant has isn't missed.
+- Names are matched exactly, apart from spaces around `=` and `,`. A choice can't contain a comma.
+- Combinations that are missing together may be one finding, as in "Size=Small, State=Loading, for
+  every Theme". It gives only the values that don't depend on the free axes.
+- Each copy of a duplicate is checked, and counts toward a majority. A misnamed variant is left out.
+- A variant that's drawn although it was declared impossible is checked like any other.
+- A declaration applies to every component of its name. One that names an unknown component, axis or
+  choice hides nothing, and gets a warning that doesn't change the exit code.
+- A file with no component in it is refused. So is one beyond the JSON reader's limits of 1 GiB and
+  10,000 levels.

@@ -84,3 +84,22 @@ test "a report that can't be written exits with 2" with scenarios {
     expect process.wait_for_exit(1m) == 2
   })
 }
+
+const example_kit: [u8] = embed "../examples/button.json"
+const example_declarations: [u8] = embed "../examples/impossible.json"
+
+test "the README's example has one finding of each main kind" with scenarios {
+  with_tool(() => {
+    write_file("button.json", example_kit)
+    write_file("impossible.json", example_declarations)
+    outcome = run_command("button.json --impossible impossible.json")
+    expect outcome.exit_code == 1 and outcome.stderr == ""
+    expect outcome.stdout.split_text("\n\n").map(paragraph => paragraph.cut('\n').0) == [
+      "Button: 15 variants",
+      "  Odd: padding",
+      "  Odd: name of layer Label",
+      "  Missing: Size=Large, State=Hover, Theme=Dark",
+      "3 findings in 1 component",
+    ]
+  })
+}
