@@ -19,6 +19,13 @@ pub fn alike_on(axes: [Size], combination: [Size]) -> Selection {
   axes.map(axis => Pick { axis, choice: combination[axis] })
 }
 
+// Two variants are comparable when, and only when, they make the same choices on the axes.
+pub proof fn alike_means_same_choices(axes: [Size], a: [Size], b: [Size]) {
+  claim if alike_on(axes, a) returns first and alike_on(axes, b) returns second {
+    (first == second) == every axis in axes { a.get(axis) == b.get(axis) }
+  }
+}
+
 // Selects just this combination.
 pub fn only(combination: Combination) -> Selection {
   claim every other: Combination {
