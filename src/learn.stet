@@ -32,10 +32,18 @@ fn Candidate.new(
   Candidate { axes, groups, lines, exceptions }
 }
 
-// Lower is better. What more than a third of the variants break isn't a pattern, so it comes last.
-// Of two equally short accounts, the one that accuses fewer variants wins.
+// What more than a third of the variants break isn't a pattern.
+fn Candidate.is_broken(self, variant_count: Size) -> Bool { 3 * @exceptions > variant_count }
+
+// Lower is better. Of two equally short accounts, the one that accuses fewer variants wins.
 fn Candidate.rank(self, variant_count: Size) -> (Bool, Int, Int, Size, List<Size>) {
-  (3 * @exceptions > variant_count, @lines, @exceptions, @axes.size, @axes)
+  (@is_broken(variant_count), @lines, @exceptions, @axes.size, @axes)
+}
+
+// The most axes that it can take to beat this. A longer account beats only a broken one, and even
+// then each of its axes has to set another variant apart.
+fn Candidate.most_axes_to_beat(self, variant_count: Size) -> Int {
+  if @is_broken(variant_count) { variant_count - 1 } else { @lines + 1 }
 }
 
 pub fn governing_axes(observations: [Observation]) -> List<Size> {
@@ -44,8 +52,8 @@ pub fn governing_axes(observations: [Observation]) -> List<Size> {
   var best = Candidate([], [List.filled_by(values.size, at => Size(at))], values)
   var beam: List<Candidate> = [best]
 
-  // With one more axis, an account has at least as many lines as the beam's have axes.
-  while best.lines > 0 and beam.first() is some(leader) and leader.axes.size <= best.lines {
+  while best.lines > 0 and beam.first() is some(leader) {
+    if leader.axes.size >= best.most_axes_to_beat(values.size) { break }
     beam = extend(beam, varying, observations, values)
     beam.sort_by(candidate => candidate.rank(values.size))
     beam.truncate(beam_width)

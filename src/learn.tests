@@ -1,3 +1,6 @@
+import random
+import ./plain
+
 // Learns from a full grid that has this many choices on each axis.
 fn learned(sizes: [Size], value_at: fn([Size]) -> Int) -> List<Size> {
   var combinations: List<List<Size>> = [[]]
@@ -51,3 +54,75 @@ test "a rule is found among more axes than are searched in full" {
 }
 
 expect governing_axes([]).is_empty()
+
+// A word is a variant's choices and its value, as in "01=a".
+fn observed(words: Str) -> List<Observation> {
+  words.words().map(word => {
+    (choices, value) = word.cut('=')
+    combination = choices.bytes.map(digit => Size(digit - '0'))
+    Observation { combination, value: :json(value else panic("a word has a value")) }
+  })
+}
+
+fn expect_best_of_all_sets(axis_count: Size, observations: [Observation]) {
+  accounts = plain.ranked_accounts(axis_count, observations)
+  expect governing_axes(observations) == accounts[0].axes
+}
+
+test "a third of the variants may break a pattern, and no more" {
+  expect governing_axes(observed("00=a 01=a 10=a 11=b 20=c 21=a")).is_empty()
+  expect governing_axes(observed("00=a 01=a 10=a 11=b 02=c")) == [0, 1]
+}
+
+test "a tie goes to fewer exceptions, then to fewer axes, and then to the first axis" {
+  expect governing_axes(observed("0=a 1=a 2=b")) == [0]
+  expect governing_axes(observed("000=a 031=a 140=a 111=b 121=b")) == [1]
+  expect governing_axes(observed("000=a 011=b")) == [1]
+}
+
+test "the search goes on while its best pattern is broken, however brief that is" {
+  observations = observed("10000=a 01000=a 00100=a 00010=a 00001=a 00000=b 00000=b 00000=c")
+  expect governing_axes(observations) == [0, 1, 2, 3, 4]
+  expect_best_of_all_sets(5, observations)
+}
+
+test "every way to leave out or fill a small grid is learned as a plain search would" {
+  for number in 0..4.pow(6) {
+    var observations = List<Observation>()
+    for cell in 0..6 {
+      value = number / 4.pow(cell) % 4
+      if value == 0 { continue }
+      observations.push(Observation { combination: [cell / 2, cell % 2], value: :json("{value}") })
+    }
+
+    expect_best_of_all_sets(2, observations)
+  }
+}
+
+type AxisCount = Size where it <= 8
+
+// The kits are sparse and have duplicates. Some axes govern the value, apart from a share of slips.
+test "with up to eight axes, what's learned is the best of all sets" (
+  axis_count: AxisCount,
+  seed: u32,
+) {
+  var rng = random.new(seed)
+  sizes = List.filled_by(axis_count, _ => 1 + rng.below(3))
+  weights = List.filled_by(axis_count, _ => rng.below(2) * rng.below(4))
+  slips_in_ten = rng.below(6)
+  observations = List.filled_by(rng.below(24), _ => {
+    combination = sizes.map(size => Size(rng.below(size)))
+    var value = 0
+    for axis, choice in combination { value += weights[axis] * choice }
+    if rng.below(10) < slips_in_ten { value = rng.below(4) }
+    Observation { combination, value: :json("{value % 4}") }
+  })
+
+  expect_best_of_all_sets(axis_count, observations)
+}
+
+// No smaller set says anything about these, so nothing leads the search toward them.
+test "any of eight axes are found together, even if all are needed" {
+  axes = each([0, 1, 2, 3].list(), [4, 5, 6, 7].list(), [0, 1, 2, 3, 4, 5, 6, 7].list())
+  expect learned([2; 8], it => axes.sum(axis => it[axis]) % 2) == axes.map(axis => Size(axis))
+}
