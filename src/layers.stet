@@ -4,8 +4,9 @@ import ./grid { Placed }
 import ./kit { Layer }
 import ./pairing { Fit }
 
-// A layer of one variant. `variant` is a position among the placed variants.
-pub data Occurrence { variant: Size, layer: read Layer }
+// A layer of one variant. `variant` counts among the placed variants, and `position` among that
+// variant's layers.
+pub data Occurrence { variant: Size, position: Size, layer: read Layer }
 
 // One layer of the component, in each variant that has it. `path` leads to it from the frame by
 // the commonest names, and `parent` is a position among the slots.
@@ -13,11 +14,7 @@ pub data Slot { path: List<Text>, parent: Size?, occurrences: List<Occurrence> }
 
 // Returns the frame first, and each layer before those that are inside it.
 pub fn match_layers(placed: [Placed]) -> List<Slot> {
-  frames = List.filled_by(placed.size, at => Occurrence {
-    variant: at,
-    layer: placed[at].variant.layers[0],
-  })
-
+  frames = List.filled_by(placed.size, variant => occurrence_at(placed, variant, 0))
   var slots = List<Slot>()
   var pending: List<Slot> = [Slot { path: [], parent: none, occurrences: frames }]
   while pending.pop() is some(slot) {
@@ -33,14 +30,16 @@ pub fn match_layers(placed: [Placed]) -> List<Slot> {
   slots
 }
 
+fn occurrence_at(placed: [Placed], variant: Size, position: Size) -> Occurrence {
+  Occurrence { variant, position, layer: placed[variant].variant.layers[position] }
+}
+
 // Children are lined up as in a table, with a row for each variant and a column for each layer.
 type Row = List<Occurrence>
 type Column = List<Occurrence>
 
 fn children_of(parent: Occurrence, placed: [Placed]) -> Row {
-  parent.layer.children.map(child => {
-    Occurrence { variant: parent.variant, layer: placed[parent.variant].variant.layers[child] }
-  })
+  parent.layer.children.map(child => occurrence_at(placed, parent.variant, child))
 }
 
 fn names(occurrences: [Occurrence]) -> List<Text> { occurrences.map(it => it.layer.name) }
@@ -134,17 +133,24 @@ fn likeness(a: Layer, b: Layer) -> Int {
   a.properties.count(property => b.properties.has(property))
 }
 
-// Labels each column by its commonest name, with a number if an earlier one has that name too.
+// Labels each column by its commonest name, with a number if an earlier one has that label too. A
+// layer may really be named "Dot #2", so a number is skipped if it's taken.
 fn label_columns(columns: [Column]) -> List<Text> {
-  var labels = List<Text>(), uses = Map<Text, Int>()
+  var labels = Set<Text>(), uses = Map<Text, Int>()
   for column in columns {
     sorted_names = names(column).sorted()
     runs = sorted_names.chunks_by(it => it[..])
     longest = runs.max_by(run => run.size) else panic("a column begins with one layer")
     name = longest[0]
-    uses.increment(name)
-    labels.push(if uses[name] == 1 { name } else { "{name} #{uses[name]}" })
+    var label = copy name
+    while labels.has(label) {
+      edit number = uses.get_or_insert(name, 1)
+      number += 1
+      label = "{name} #{number}"
+    }
+
+    labels.add(label)
   }
 
-  labels
+  labels.keys()
 }

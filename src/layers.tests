@@ -1,15 +1,20 @@
+import random
 import ./kit { Property, Variant }
 
-// A word is a layer, with properties after colons, as in "Label:type=TEXT". One that begins with
-// ">" is inside the layer before it.
+// A word is a layer, with properties after colons, as in "Label:type=TEXT". Each ">" at its start
+// puts it one level deeper, and "_" is a space in its name.
 fn variant_of(words: Str) -> Placed {
   var layers: List<Layer> = [Layer { name: "", properties: [], children: [] }]
+  var ancestors: List<Size> = [0]
   for word in words.words() {
-    parts = word.trim_prefix(">").split(':').list()
+    depth = word.count(">")
+    parts = word[depth..].split(':').list()
     properties = parts[1..].map(part => Property { name: part.cut('=').0, value: part })
+    ancestors.truncate(depth + 1)
     position = layers.size
-    layers[if word.starts_with(">") { position - 1 } else { 0 }].children.push(position)
-    layers.push(Layer { name: parts[0], properties, children: [] })
+    layers[ancestors[depth]].children.push(position)
+    ancestors.push(position)
+    layers.push(Layer { name: parts[0].replace("_", " "), properties, children: [] })
   }
 
   Placed { combination: [], variant: Variant { name: "", layers } }
@@ -62,4 +67,58 @@ test "a layer in another place isn't a renamed one" {
 
 test "layers that appear together are different layers" {
   expect matched("Title | Title | Hint | Title Hint") == "Title=013, Hint=23"
+}
+
+test "a numbered label isn't one that another layer has" {
+  expect matched("Dot Dot_#2 Dot") == "Dot=0, Dot #2=0, Dot #3=0"
+  expect matched("Dot Dot Dot_#2") == "Dot=0, Dot #2=0, Dot #2 #2=0"
+}
+
+// With so few names and kinds, layers are often renamed, moved, lost and named alike.
+fn random_variants(seed: u32) -> List<Placed> {
+  var rng = random.new(seed)
+  List.filled_by(rng.below(8), _ => {
+    var words = "", depth = -1
+    for _ in 0..rng.below(9) {
+      depth = rng.below(depth + 2)
+      name = ["A", "A", "B", "C", "A_#2"][rng.below(5)]
+      words.add("{">".repeat(depth)}{name}:type={rng.below(2)}:x={rng.below(2)} ")
+    }
+
+    variant_of(words)
+  })
+}
+
+test "each layer of each variant is matched exactly once, inside its parent's match" (seed: u32) {
+  placed = random_variants(seed)
+  slots = match_layers(placed)
+  expect slots.sum(slot => slot.occurrences.size) == placed.sum(it => it.variant.layers.size)
+  for variant, it in placed {
+    for position, layer in it.variant.layers {
+      home = slot_of(slots, variant, position)
+      expect slots[home].occurrences.filter(other => other.variant == variant).map(o => o.position)
+        == [position]
+      expect layer.children.all(child => slots[slot_of(slots, variant, child)].parent == home)
+    }
+  }
+}
+
+fn slot_of(slots: [Slot], variant: Int, position: Int) -> Int {
+  slots.find_where(slot => {
+    slot.occurrences.any(it => it.variant == variant and it.position == position)
+  }) else panic("a layer wasn't matched")
+}
+
+test "each matched layer has its own path, which ends in its commonest name" (seed: u32) {
+  placed = random_variants(seed)
+  slots = match_layers(placed)
+  expect Set.of(slots.map(slot => slot.path)).size == slots.size
+  for slot in slots[1..] {
+    [.., label] = slot.path else panic("only the frame has no path")
+    expect slot.path == slots[slot.parent else panic("only the frame has no parent")].path + [label]
+
+    own = slot.occurrences.map(it => it.layer.name)
+    commonest = own.sorted().max_by(name => own.count(it => it == name)) else panic("it's empty")
+    expect label == commonest or label.starts_with("{commonest} #")
+  }
 }
