@@ -122,3 +122,48 @@ test "each matched layer has its own path, which ends in its commonest name" (se
     expect label == commonest or label.starts_with("{commonest} #")
   }
 }
+
+test "layers that appear together aren't both taken for a third one, renamed" {
+  expect matched("A | A | B | C | B C") == "A=0124, C=34"
+}
+
+test "a layer that moved is found by any name that it has had" {
+  expect matched("Text Icon | Label Icon | Icon Label") == "Label=012, Icon=012"
+}
+
+test "a layer's place doesn't depend on which variants come first" {
+  expect matched("Label:type=T | Icon | Icon Label:type=T | Label:type=T Arrow")
+    == "Icon=12, Label=023, Arrow=3"
+  expect matched("Label:type=T | Icon | Icon Label:type=T | Glyph Label:type=T")
+    == "Icon=123, Label=023"
+}
+
+fn has_child(it: Placed, name: Str) -> Bool {
+  it.variant.layers[1..].any(layer => layer.name == name)
+}
+
+test "names are matched only as the rule for renaming allows" (seed: u32) {
+  var rng = random.new(seed)
+  for _ in 0..20 {
+    placed = List.filled_by(rng.below(8), _ => {
+      chosen = rng.sample(["A", "B", "C", "D", "E", "F"], rng.below(4))
+      variant_of(chosen.map(name => "{name}:type={rng.below(4) / 3}").join(" "))
+    })
+
+    slots = match_layers(placed)
+    for slot in slots[1..] {
+      own = Set.of(slot.occurrences.map(it => copy it.layer.name)).keys()
+      expect placed.all(it => own.count(name => has_child(it, name)) <= 1)
+
+      // A name joins a layer of its own kind, and one that wasn't renamed is never split in two.
+      expect own.size == 1 or own.all(name => shares_kind(slot, name))
+      expect own.size > 1 or slot.occurrences.size == placed.count(it => has_child(it, own[0]))
+    }
+  }
+}
+
+fn shares_kind(slot: Slot, name: Str) -> Bool {
+  slot.occurrences.any(a => slot.occurrences.any(b => {
+    a.layer.name == name and b.layer.name != name and a.layer.properties == b.layer.properties
+  }))
+}
