@@ -140,7 +140,10 @@ fn pair_up(columns: [Column], row: [Occurrence], lineups: [List<Text>]) -> List<
     column = columns[at]
     first = column.layers[0].layer
     layer = row[child].layer
-    if layer.name == first.name { return Fit { names: 1, likeness: likeness(layer, first) } }
+    if layer.name == first.name {
+      kinds = Int(is_same_kind(layer, first))
+      return Fit { names: 1, kinds, likeness: likeness(layer, first) }
+    }
 
     may_be_renamed = surplus[layer.name] > 0
       and surplus[first.name] < 0

@@ -56,6 +56,11 @@ test "of layers that share a name, the one that's absent is told by its properti
   expect matched("Dot:x=1 Dot:x=2 | Dot:x=1 Dot:x=2 | Dot:x=2 | Dot:x=1") == "Dot=013, Dot #2=012"
 }
 
+test "of layers that share a name, kind counts for more than other properties" {
+  both = "Dot:type=A:x=1:y=1 Dot:type=B:x=0:y=0"
+  expect matched("{both} | {both} | Dot:type=A:x=0:y=0") == "Dot=012, Dot #2=01"
+}
+
 test "a layer of another kind isn't a renamed one" {
   property = each("type", "componentId")
   expect matched("Icon:{property}=1 | Spinner:{property}=2") == "Icon=0, Spinner=1"

@@ -2,7 +2,13 @@
 // the first of three named "Dot" is renamed, it slides the other two along by one.
 
 // How well a pair of layers fits, or the sum for several pairs. Earlier fields count first.
-pub data Fit { names: Int = 0, renames: Int = 0, likeness: Int = 0, popularity: Int = 0 }
+pub data Fit {
+  names: Int = 0,
+  renames: Int = 0,
+  kinds: Int = 0,
+  likeness: Int = 0,
+  popularity: Int = 0,
+}
 
 Fit is Ordered
 
@@ -10,6 +16,7 @@ fn Fit.plus(self, other: Fit) -> Fit {
   Fit {
     names: @names + other.names,
     renames: @renames + other.renames,
+    kinds: @kinds + other.kinds,
     likeness: @likeness + other.likeness,
     popularity: @popularity + other.popularity,
   }

@@ -1,0 +1,133 @@
+// Works out from a generated kit's plan all that its report should say, and compares the two.
+import ./export
+import ./plain
+import ./report { Report }
+import ./review { Review }
+import ./rule { Observation, Value }
+import ./sketches { Drawn, Sketch, axis_names, choices_text, export_of, plan, random_sketches }
+
+// Something that's compared among variants, such as "size of Row > Dot".
+data Topic { title: Text, axes: List<Size>, observations: List<Observation> }
+
+fn observe(kit: [Sketch], layer: Size, value_of: fn(Sketch, Drawn) -> Text) -> List<Observation> {
+  kit.filter_map(it => {
+    Observation { combination: it.combination, value: :json(value_of(it, try it.layers[layer])) }
+  })
+}
+
+fn learned(take title: Text, take observations: List<Observation>) -> Topic {
+  accounts = plain.ranked_accounts(axis_names.size, observations)
+  Topic { title, axes: accounts[0].axes, observations }
+}
+
+fn path_of(kit: [Sketch], layer: Size) -> Text {
+  names = kit.filter_map(it => it.layers[layer]).map(it => it.name).sorted()
+  name = names.max_by(name => names.count(it => it == name)) else panic("a variant has the layer")
+  parent = plan[layer].parent else panic("the frame has no path")
+  number = if plan[layer].kind == "STAR" { " #2" } else { "" }
+  if parent == 0 { name } else { "{path_of(kit, parent)} > {name}{number}" }
+}
+
+fn topics_of(kit: [Sketch]) -> List<Topic> {
+  var topics = List<Topic>()
+  for layer, planned in plan {
+    if kit.all(it => it.layers[layer] is none) { continue }
+
+    var suffix = ""
+    if planned.parent is some(parent) {
+      path = path_of(kit, layer)
+      suffix = " of {path}"
+      presence = observe(kit, parent, (it, _) => {
+        if it.layers[layer] is none { "absent" } else { "present" }
+      })
+
+      topics.push(learned("layer {path}", presence))
+      names = observe(kit, layer, (_, drawn) => "\"{drawn.name}\"")
+      topics.push(Topic { title: "name of layer {path}", axes: [], observations: names })
+    }
+
+    topics.push(learned("type{suffix}", observe(kit, layer, (_, _) => "\"{planned.kind}\"")))
+    sizes = observe(kit, layer, (_, drawn) => drawn.size.map(size => "{size}") else "not set")
+    if sizes.any(it => it.value != :json("not set")) { topics.push(learned("size{suffix}", sizes)) }
+  }
+
+  topics
+}
+
+fn text_of(value: Value) -> Text {
+  :json(text) = value else panic("the model's values are all texts")
+  text
+}
+
+fn holders_of(value: Value, group: [Observation]) -> List<Text> {
+  group.filter(it => it.value == value).map(it => choices_text([0, 1, 2], it.combination)).sorted()
+}
+
+fn comparable_text(topic: Topic, group: [Observation]) -> Text {
+  variants = "{group.size} comparable variant{if group.size == 1 { "" } else { "s" }}"
+  if topic.axes.is_empty() { return variants }
+  "{variants} with {choices_text(topic.axes, group[0].combination)}"
+}
+
+// A finding's title and its statements, each with what it lists. Their order isn't compared.
+data Said { title: Text, statements: List<(Text, List<Text>)> }
+
+Said is Ordered
+
+fn disagreement(topic: Topic, group: [Observation]) -> Said? {
+  values = Set.of(group.map(it => it.value)).keys()
+  if values.size == 1 { return none }
+
+  majority = plain.majority_of(group)
+  whole = comparable_text(topic, group)
+  var statements = values.map(value => {
+    holders = holders_of(value, group)
+    if majority != value { return ("found {text_of(value)} in", holders) }
+    ("expected {text_of(value)}, as in {holders.size} of {whole}", holders)
+  })
+
+  if majority is none {
+    statements.push(("no value is expected, since none has a majority of {whole}", []))
+  }
+
+  kind = if majority is none { "Split" } else { "Odd" }
+  Said { title: "{kind}: {topic.title}", statements: statements.sorted() }
+}
+
+// Reads the full report's findings back, by their indents.
+fn reported(kit: [Sketch]) -> List<Said> {
+  reviews = export.read_components(export_of(kit)).map(component => Review(component, []))
+  report = Report(reviews, shows_all: true)
+  var findings = List<Said>()
+  for line in report.text.cut_text("\n\n").1.map(rest => rest.lines()) else [] {
+    if line.starts_with("      ") {
+      edit statements = findings[findings.size - 1].statements
+      statements[statements.size - 1].1.push(line.trim())
+    } else if line.starts_with("    ") {
+      findings[findings.size - 1].statements.push((line.trim(), []))
+    } else if line.starts_with("  ") {
+      findings.push(Said { title: line.trim(), statements: [] })
+    }
+  }
+
+  expect report.finding_count == findings.size
+  findings
+}
+
+test "every disagreement and duplicate is reported, with just the right variants" (seed: u32) {
+  kit = random_sketches(seed)
+  var expected = topics_of(kit).flat_map(topic => {
+    plain.groups_on(topic.axes, topic.observations).filter_map(group => disagreement(topic, group))
+  })
+
+  for name, copies in kit.group_by(it => it.name()) {
+    statement: (Text, List<Text>) = ("found {copies.size} variants, and expected 1", [])
+    if copies.size > 1 {
+      expected.push(Said { title: "Duplicate: {name}", statements: [statement] })
+    }
+  }
+
+  found = reported(kit).filter(it => not it.title.starts_with("Missing: "))
+  expect found.map(it => Said { ..it, statements: it.statements.sorted() }).sorted()
+    == expected.sorted()
+}
