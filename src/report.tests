@@ -1,4 +1,4 @@
-import ./kit { Component, Property }
+import ./kit { Component, Layer, Property }
 import ./samples { button, remove_label, rename_label, set_padding }
 
 fn report_on(component: Component, shows_all: Bool = false) -> Text {
@@ -153,6 +153,23 @@ test "a missing variant isn't given a value that's split, or one for a layer it 
         Size=L, State=Hover
         Size=L, State=Rest
     """
+}
+
+test "a missing variant isn't given a layer's values because a namesake is there" {
+  var component = button()
+  component.variants.truncate(8)
+  for at, edit variant in component.variants {
+    variant.layers.push(Layer { name: "Label #2", properties: [], children: [] })
+    variant.layers[0].children.push(2)
+    if at >= 6 { continue }
+
+    blur = Property { name: "blur", value: "2" }
+    variant.layers.push(Layer { name: "Label", properties: [blur], children: [] })
+    variant.layers[0].children.push(3)
+  }
+
+  missing = report_on(component, shows_all: true).cut_text("Missing: ").1.map(it => copy it) else ""
+  expect missing.contains("layer Label #3: absent") and not missing.contains("blur")
 }
 
 test "a name can't control the terminal" {

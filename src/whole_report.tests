@@ -6,8 +6,9 @@ import ./review { Review }
 import ./rule { Observation, Value }
 import ./sketches { Drawn, Sketch, axis_names, choices_text, export_of, plan, random_sketches }
 
-// Something that's compared among variants, such as "size of Row > Dot".
-data Topic { title: Text, axes: List<Size>, observations: List<Observation> }
+// Something that's compared among variants, such as "size of Row > Dot". `owner` is the layer that
+// a variant needs to have a say.
+data Topic { title: Text, owner: Size, axes: List<Size>, observations: List<Observation> }
 
 fn observe(kit: [Sketch], layer: Size, value_of: fn(Sketch, Drawn) -> Text) -> List<Observation> {
   kit.filter_map(it => {
@@ -15,9 +16,9 @@ fn observe(kit: [Sketch], layer: Size, value_of: fn(Sketch, Drawn) -> Text) -> L
   })
 }
 
-fn learned(take title: Text, take observations: List<Observation>) -> Topic {
+fn learned(take title: Text, owner: Size, take observations: List<Observation>) -> Topic {
   accounts = plain.ranked_accounts(axis_names.size, observations)
-  Topic { title, axes: accounts[0].axes, observations }
+  Topic { title, owner, axes: accounts[0].axes, observations }
 }
 
 fn path_of(kit: [Sketch], layer: Size) -> Text {
@@ -41,14 +42,21 @@ fn topics_of(kit: [Sketch]) -> List<Topic> {
         if it.layers[layer] is none { "absent" } else { "present" }
       })
 
-      topics.push(learned("layer {path}", presence))
+      topics.push(learned("layer {path}", parent, presence))
       names = observe(kit, layer, (_, drawn) => "\"{drawn.name}\"")
-      topics.push(Topic { title: "name of layer {path}", axes: [], observations: names })
+      topics.push(Topic {
+        title: "name of layer {path}",
+        owner: layer,
+        axes: [],
+        observations: names,
+      })
     }
 
-    topics.push(learned("type{suffix}", observe(kit, layer, (_, _) => "\"{planned.kind}\"")))
+    topics.push(learned("type{suffix}", layer, observe(kit, layer, (_, _) => "\"{planned.kind}\"")))
     sizes = observe(kit, layer, (_, drawn) => drawn.size.map(size => "{size}") else "not set")
-    if sizes.any(it => it.value != :json("not set")) { topics.push(learned("size{suffix}", sizes)) }
+    if sizes.any(it => it.value != :json("not set")) {
+      topics.push(learned("size{suffix}", layer, sizes))
+    }
   }
 
   topics
@@ -130,4 +138,60 @@ test "every disagreement and duplicate is reported, with just the right variants
   found = reported(kit).filter(it => not it.title.starts_with("Missing: "))
   expect found.map(it => Said { ..it, statements: it.statements.sorted() }).sorted()
     == expected.sorted()
+}
+
+// Reads "A=1, C=0, for every B" as a choice for A and for C.
+fn choices_in(gap: Str) -> List<Size?> {
+  axis_names.map(name => {
+    rest = try gap.cut_text("{name}=").1
+    Size(try rest[..1].to_int())
+  })
+}
+
+// Returns none if the topic depends on an axis that the gap leaves free.
+fn comparable_to(gap: [Size?], topic: Topic) -> List<Observation>? {
+  if topic.axes.any(axis => gap[axis] is none) { return none }
+  topic.observations.filter(it => topic.axes.all(axis => gap[axis] == it.combination[axis]))
+}
+
+fn should_have(kit: [Sketch], topics: [Topic], gap: [Size?], layer: Size) -> Bool {
+  parent = plan[layer].parent else return true
+  presence = topics.first_where(it => it.title == "layer {path_of(kit, layer)}")
+    else panic("a layer has a topic")
+  group = comparable_to(gap, presence) else return false
+  plain.majority_of(group) == Value.json("present") and should_have(kit, topics, gap, parent)
+}
+
+// Each offer is a value, with the words and the siblings that support it.
+fn offers_for(kit: [Sketch], topics: [Topic], gap: [Size?]) -> List<(Text, Text, List<Text>)> {
+  topics.filter_map(topic => {
+    if topic.title.starts_with("name of ") { return none }
+    if not should_have(kit, topics, gap, topic.owner) { return none }
+
+    group = try comparable_to(gap, topic)
+    value = try plain.majority_of(group)
+    siblings = holders_of(value, group)
+    support = "as in {siblings.size} of {comparable_text(topic, group)}"
+    ("{topic.title}: {text_of(value)}", support, siblings)
+  })
+}
+
+fn offers_in(finding: Said) -> List<(Text, Text, List<Text>)> {
+  if finding.statements == [("no value is expected, since no majority applies", [])] { return [] }
+
+  finding.statements.chunks(2).list().flat_map(pair => {
+    expect pair[0].0 == "expected"
+    pair[0].1.map(value => (copy value, copy pair[1].0, copy pair[1].1))
+  })
+}
+
+test "a missing variant is offered each majority's value for the layers it should have" (
+  seed: u32,
+) {
+  kit = random_sketches(seed)
+  topics = topics_of(kit)
+  for finding in reported(kit) {
+    gap = finding.title.strip_prefix("Missing: ") else continue
+    expect offers_in(finding).sorted() == offers_for(kit, topics, choices_in(gap)).sorted()
+  }
 }
