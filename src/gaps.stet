@@ -1,11 +1,7 @@
 // Finds the combinations that are missing. They come in blocks, such as all those with Size=Large
 // and State=Loading, since a sparse component may lack far too many to list.
-import ./grid { Axis, Combination }
+import ./grid { Axis, Combination, is_on }
 import ./selection { Pick, Selection, covers, only }
-
-pub spec fn is_on(axes: [Axis], combination: Combination) -> Bool {
-  combination.size == axes.size and every at, axis in axes { combination[at] < axis.choices.size }
-}
 
 pub spec fn any_covers(selections: [Selection], combination: Combination) -> Bool {
   any selection in selections { covers(selection, combination) }

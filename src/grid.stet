@@ -28,21 +28,83 @@ pub fn parse_choices(name: Str) -> Map<Text, Text>? {
   choices
 }
 
+pub spec fn is_on(axes: [Axis], combination: Combination) -> Bool {
+  combination.size == axes.size and every at, axis in axes { combination[at] < axis.choices.size }
+}
+
+// No two axes have one name, and nor do two choices of an axis.
+pub spec fn are_distinct(axes: [Axis]) -> Bool {
+  axes.all_distinct(axis => axis.name)
+    and every axis in axes { axis.choices.all_distinct(it => it) }
+}
+
+// The name gives a choice for each of these axes, and for no other.
+pub spec fn fits(name: Str, axes: [Axis]) -> Bool {
+  parse_choices(name) is some(choices)
+    and choices.size == axes.size
+    and every axis in axes { choices.has(axis.name) }
+}
+
+// The name gives just the choices of this combination.
+pub spec fn spells(name: Str, axes: [Axis], combination: Combination) -> Bool {
+  is_on(axes, combination)
+    and parse_choices(name) is some(choices)
+    and choices.size == axes.size
+    and every at, axis in axes { choices.get(axis.name) == axis.choices[combination[at]] }
+}
+
+spec fn gives(name: Str, axis: Str, choice: Str) -> Bool {
+  parse_choices(name) is some(choices) and choices.get(axis) == choice
+}
+
 // The axes are those that a strict majority of the readable names give. Without one, there are no
 // axes, and every variant is misnamed.
-pub fn Grid.new(take variants: List<Variant>) -> Grid {
-  readable = variants.filter_map(variant => parse_choices(variant.name))
-  axis_names = vote.strict_majority(readable.map(choices => choices.keys().sorted())) else []
-  fitting = readable.filter(choices => choices.keys().sorted() == axis_names)
-  axes = axis_names.map(name => {
-    Axis { name, choices: Set.of(fitting.map(choices => choices[name])).keys().sorted() }
-  })
+pub spec fn follow_majority(names: [Text], variants: [Variant]) -> Bool {
+  votes = variants.filter_map(it => axes_named_by(it.name))
+  if votes.any(it => vote.is_majority(it, votes)) {
+    any it in votes { it == names and vote.is_majority(it, votes) }
+  } else {
+    names.is_empty()
+  }
+}
 
+// An axis has no choice that no variant has.
+pub spec fn are_all_used(axes: [Axis], variants: [Variant]) -> Bool {
+  every axis in axes {
+    every choice in axis.choices {
+      any it in variants { fits(it.name, axes) and gives(it.name, axis.name, choice) }
+    }
+  }
+}
+
+pub fn Grid.new(take variants: List<Variant>) -> Grid {
+  claim are_distinct(result.axes)
+  claim follow_majority(result.axes.map(axis => axis.name), old variants)
+  claim are_all_used(result.axes, old variants)
+
+  // Each variant is either placed where its name says, once, or listed as misnamed.
+  claim every it in result.placed { spells(it.variant.name, result.axes, it.combination) }
+  claim is_permutation(
+    result.placed.map(it => it.variant),
+    (old variants).filter(it => fits(it.name, result.axes)),
+  )
+  claim result.misnamed
+    == (old variants).filter(it => not fits(it.name, result.axes)).map(it => it.name)
+
+  axes = axes_of(variants)
   var placed = List<Placed>(), misnamed = List<Text>()
-  for variant in take variants {
+  for at, variant in take variants {
+    invariant every it in placed { spells(it.variant.name, axes, it.combination) }
+    invariant placed.map(it => it.variant) == (old variants)[..at].filter(it => fits(it.name, axes))
+    invariant misnamed
+      == (old variants)[..at].filter(it => not fits(it.name, axes)).map(it => it.name)
+
+    prove identical((old variants)[..at + 1], (old variants)[..at] + [variant])
     if find_combination(axes, variant.name) is some(combination) {
+      prove fits(variant.name, axes)
       placed.push(Placed { combination, variant })
     } else {
+      prove not fits(variant.name, axes)
       misnamed.push(variant.name)
     }
   }
@@ -51,7 +113,95 @@ pub fn Grid.new(take variants: List<Variant>) -> Grid {
   Grid { axes, placed, misnamed }
 }
 
+fn axes_of(variants: [Variant]) -> List<Axis> {
+  claim are_distinct(result) and follow_majority(result.map(axis => axis.name), variants)
+  claim are_all_used(result, variants)
+  claim every it in variants {
+    if fits(it.name, result) {
+      every axis in result {
+        any choice in axis.choices { gives(it.name, axis.name, choice) }
+      }
+    }
+  }
+
+  readable = variants.filter_map(variant => parse_choices(variant.name))
+  names = majority_axes(variants)
+  fitting = readable.filter(choices => has_just(choices, names))
+  axes = names.map(name => Axis { name, choices: choices_for(name, fitting) })
+  prove every choices in readable {
+    any it in variants {
+      parse_choices(it.name) is some(own) and identical(own, choices)
+    }
+  }
+
+  prove every it in variants {
+    if parse_choices(it.name) is some(own) { fits(it.name, axes) == has_just(own, names) }
+  }
+
+  prove every it in variants {
+    if parse_choices(it.name) is some(own) {
+      any choices in readable { identical(own, choices) }
+    }
+  }
+
+  prove every it in variants {
+    if fits(it.name, axes) and parse_choices(it.name) is some(own) {
+      any choices in fitting { identical(own, choices) }
+    }
+  }
+
+  prove every choices in fitting {
+    any it in variants {
+      fits(it.name, axes) and parse_choices(it.name) is some(own) and identical(own, choices)
+    }
+  }
+
+  axes
+}
+
+fn majority_axes(variants: [Variant]) -> List<Text> {
+  claim result.all_distinct(it => it)
+  claim follow_majority(result, variants)
+
+  vote.strict_majority(variants.filter_map(it => axes_named_by(it.name))) else []
+}
+
+fn axes_named_by(name: Str) -> List<Text>? {
+  claim if result is some(names) {
+    names.all_distinct(it => it)
+      and parse_choices(name) is some(choices)
+      and has_just(choices, names)
+  }
+
+  choices = try parse_choices(name)
+  choices.keys().sorted()
+}
+
+fn has_just(choices: Map<Text, Text>, names: [Text]) -> Bool {
+  choices.size == names.size and names.all(name => choices.has(name))
+}
+
+fn choices_for(axis: Str, fitting: [Map<Text, Text>]) -> List<Text> {
+  claim result.all_distinct(it => it)
+  claim every choice in result {
+    any choices in fitting { choices.get(axis) == choice }
+  }
+
+  claim every choices in fitting {
+    any choice in result { choices.get(axis) == choice }
+  }
+
+  Set.of(fitting.map(choices => choices[axis])).keys().sorted()
+}
+
 fn find_combination(axes: [Axis], name: Str) -> Combination? {
+  claim if result is some(combination) { spells(name, axes, combination) }
+  claim if result is none and fits(name, axes) {
+    any axis in axes {
+      every choice in axis.choices { not gives(name, axis.name, choice) }
+    }
+  }
+
   choices = try parse_choices(name)
   if choices.size != axes.size { return none }
 

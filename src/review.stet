@@ -1,6 +1,6 @@
 // Checks one component.
-import ./gaps { any_covers, find_gaps, is_on }
-import ./grid { Axis, Combination, Duplicate, Grid }
+import ./gaps { any_covers, find_gaps }
+import ./grid { Axis, Combination, Duplicate, Grid, is_on }
 import ./impossible { Declaration }
 import ./kit { Component, Variant }
 import ./patterns { Pattern, find_patterns }
