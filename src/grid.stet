@@ -53,6 +53,10 @@ pub spec fn spells(name: Str, axes: [Axis], combination: Combination) -> Bool {
     and every at, axis in axes { choices.get(axis.name) == axis.choices[combination[at]] }
 }
 
+pub spec fn is_drawn(variants: [Variant], axes: [Axis], combination: Combination) -> Bool {
+  any variant in variants { spells(variant.name, axes, combination) }
+}
+
 spec fn gives(name: Str, axis: Str, choice: Str) -> Bool {
   parse_choices(name) is some(choices) and choices.get(axis) == choice
 }
@@ -60,12 +64,15 @@ spec fn gives(name: Str, axis: Str, choice: Str) -> Bool {
 // The axes are those that a strict majority of the readable names give. Without one, there are no
 // axes, and every variant is misnamed.
 pub spec fn follow_majority(names: [Text], variants: [Variant]) -> Bool {
-  votes = variants.filter_map(it => axes_named_by(it.name))
-  if votes.any(it => vote.is_majority(it, votes)) {
-    any it in votes { it == names and vote.is_majority(it, votes) }
-  } else {
-    names.is_empty()
-  }
+  is_usual(names, variants)
+    or (names.is_empty() and every it in variants {
+      if axes_named_by(it.name) is some(own) { not is_usual(own, variants) }
+    })
+}
+
+spec fn is_usual(names: [Text], variants: [Variant]) -> Bool {
+  2 * variants.count(it => axes_named_by(it.name) is some(own) and own == names)
+    > variants.count(it => axes_named_by(it.name) is not none)
 }
 
 // An axis has no choice that no variant has.
@@ -88,14 +95,23 @@ pub fn Grid.new(take variants: List<Variant>) -> Grid {
     result.placed.map(it => it.variant),
     (old variants).filter(it => fits(it.name, result.axes)),
   )
+  claim result.placed.size + result.misnamed.size == (old variants).size
   claim result.misnamed
     == (old variants).filter(it => not fits(it.name, result.axes)).map(it => it.name)
+
+  claim every it in result.placed { is_drawn(old variants, result.axes, it.combination) }
+  claim every it: Combination {
+    if is_drawn(old variants, result.axes, it) {
+      any own in result.placed { own.combination == it }
+    }
+  }
 
   axes = axes_of(variants)
   var placed = List<Placed>(), misnamed = List<Text>()
   for at, variant in take variants {
     invariant every it in placed { spells(it.variant.name, axes, it.combination) }
     invariant placed.map(it => it.variant) == (old variants)[..at].filter(it => fits(it.name, axes))
+    invariant placed.size + misnamed.size == at
     invariant misnamed
       == (old variants)[..at].filter(it => not fits(it.name, axes)).map(it => it.name)
 
@@ -110,6 +126,35 @@ pub fn Grid.new(take variants: List<Variant>) -> Grid {
   }
 
   placed.sort_by(it => it.combination[..])
+  prove every variant in old variants {
+    if fits(variant.name, axes) {
+      any it in placed { it.variant == variant }
+    }
+  }
+
+  prove every it in placed { (old variants).has(it.variant) }
+  prove every own in placed {
+    every it: Combination {
+      if spells(own.variant.name, axes, it) { it == own.combination }
+    }
+  } by {
+    spelling_is_unique(own.variant.name, axes, it, own.combination)
+  }
+
+  prove every variant in old variants {
+    every it: Combination {
+      if spells(variant.name, axes, it) { fits(variant.name, axes) }
+    }
+  }
+
+  prove every variant in old variants {
+    every it: Combination {
+      if spells(variant.name, axes, it) {
+        any own in placed { own.combination == it }
+      }
+    }
+  }
+
   Grid { axes, placed, misnamed }
 }
 
@@ -163,7 +208,25 @@ fn majority_axes(variants: [Variant]) -> List<Text> {
   claim result.all_distinct(it => it)
   claim follow_majority(result, variants)
 
-  vote.strict_majority(variants.filter_map(it => axes_named_by(it.name))) else []
+  votes = variants.filter_map(it => axes_named_by(it.name))
+  prove every names in votes { vote.is_majority(names, votes) == is_usual(names, variants) } by {
+    votes_are_counted(variants, names)
+  }
+
+  vote.strict_majority(votes) else []
+}
+
+proof fn votes_are_counted(variants: [Variant], names: [Text]) {
+  claim variants.filter_map(it => axes_named_by(it.name)).count(own => own == names)
+    == variants.count(it => axes_named_by(it.name) is some(own) and own == names)
+  claim variants.filter_map(it => axes_named_by(it.name)).size
+    == variants.count(it => axes_named_by(it.name) is not none)
+}
+
+// A name spells only one combination.
+proof fn spelling_is_unique(name: Str, axes: [Axis], a: Combination, b: Combination) {
+  require are_distinct(axes), spells(name, axes, a), spells(name, axes, b)
+  claim a == b
 }
 
 fn axes_named_by(name: Str) -> List<Text>? {

@@ -1,8 +1,8 @@
 // Combinations that the kit's author says can't exist. They have a file of their own, since the
 // export is written afresh each time.
 import json
-import ./grid { Axis, parse_choices }
-import ./selection { Pick, Selection }
+import ./grid { Axis, Combination, are_distinct, is_on, parse_choices }
+import ./selection { Pick, Selection, covers }
 
 // Covers every combination that has all of these choices. `text` is how it was written.
 pub data Declaration { component: Text, text: Text, choices: List<(Text, Text)> }
@@ -24,12 +24,41 @@ pub fn read_declarations(source: [u8]) -> List<Declaration> {
   declarations
 }
 
+// The declaration names this component, and the combination has every choice that it lists.
+pub spec fn rules_out(
+  declaration: Declaration,
+  component: Str,
+  axes: [Axis],
+  combination: Combination,
+) -> Bool {
+  declaration.component == component
+    and every pair in declaration.choices { has_choice(axes, combination, pair.0, pair.1) }
+}
+
+spec fn has_choice(axes: [Axis], combination: Combination, name: Str, choice: Str) -> Bool {
+  is_on(axes, combination) and any at, axis in axes {
+    axis.name == name and axis.choices[combination[at]] == choice
+  }
+}
+
 // Returns none if this is about another component, or an axis or a choice that this one lacks.
 pub fn Declaration.selection_in(self, component: Str, axes: [Axis]) -> Selection? {
+  claim every it: Combination {
+    if are_distinct(axes) and is_on(axes, it) {
+      (result is some(selection) and covers(selection, it)) == rules_out(self, component, axes, it)
+    }
+  }
+
   if @component != component { return none }
 
   var picks = List<Pick>()
-  for (axis_name, choice_name) in @choices {
+  for at, (axis_name, choice_name) in @choices {
+    invariant every it: Combination {
+      if are_distinct(axes) and is_on(axes, it) {
+        covers(picks, it) == every pair in @choices[..at] { has_choice(axes, it, pair.0, pair.1) }
+      }
+    }
+
     axis = try axes.find_where(it => it.name == axis_name)
     picks.push(Pick { axis, choice: try axes[axis].choices.find(choice_name) })
   }

@@ -1,7 +1,10 @@
 // Checks one component.
 import ./gaps { any_covers, find_gaps }
-import ./grid { Axis, Combination, Duplicate, Grid, is_on }
-import ./impossible { Declaration }
+import ./grid {
+  Axis, Combination, Duplicate, Grid, are_all_used, are_distinct, fits, follow_majority, is_drawn,
+  is_on, spells,
+}
+import ./impossible { Declaration, rules_out }
 import ./kit { Component, Variant }
 import ./patterns { Pattern, find_patterns }
 import ./selection { Selection }
@@ -18,7 +21,44 @@ pub data Review {
   gaps: List<Selection>,
 }
 
+spec fn is_declared(
+  declarations: [Declaration],
+  component: Str,
+  axes: [Axis],
+  combination: Combination,
+) -> Bool {
+  any declaration in declarations { rules_out(declaration, component, axes, combination) }
+}
+
+// What's missing is all that no variant's name gives and no declaration rules out.
+spec fn lists_all_gaps(review: Review, variants: [Variant], declarations: [Declaration]) -> Bool {
+  every it: Combination {
+    if is_on(review.axes, it) {
+      any_covers(review.gaps, it)
+        == not (is_drawn(variants, review.axes, it)
+          or is_declared(declarations, review.component, review.axes, it))
+    }
+  }
+}
+
+// Each variant is either on the axes, which have all of its choices, or named as one that isn't.
+spec fn accounts_for(review: Review, variants: [Variant]) -> Bool {
+  review.drawn.size + review.misnamed.size == variants.size and every variant in variants {
+    if fits(variant.name, review.axes) {
+      any it in review.drawn { spells(variant.name, review.axes, it) }
+    } else {
+      review.misnamed.has(variant.name)
+    }
+  }
+}
+
 pub fn Review.new(component: Component, declarations: [Declaration]) -> Review {
+  claim result.component == component.name
+  claim follow_majority(result.axes.map(axis => axis.name), component.variants)
+  claim are_distinct(result.axes) and are_all_used(result.axes, component.variants)
+  claim accounts_for(result, component.variants)
+  claim lists_all_gaps(result, component.variants, declarations)
+
   // What's missing is all that's neither drawn nor declared impossible, and nothing else.
   claim every it: Combination {
     if is_on(result.axes, it) {
@@ -61,7 +101,7 @@ fn review_in_order(
 ) -> Review {
   grid = Grid(variants)
   drawn = grid.combinations()
-  impossible = declarations.filter_map(it => it.selection_in(component, grid.axes))
+  impossible = selections_in(declarations, component, grid.axes)
   Review {
     component,
     axes: grid.axes,
@@ -72,4 +112,14 @@ fn review_in_order(
     impossible,
     gaps: find_gaps(grid.axes, drawn, impossible),
   }
+}
+
+fn selections_in(declarations: [Declaration], component: Str, axes: [Axis]) -> List<Selection> {
+  claim every it: Combination {
+    if are_distinct(axes) and is_on(axes, it) {
+      any_covers(result, it) == is_declared(declarations, component, axes, it)
+    }
+  }
+
+  declarations.filter_map(it => it.selection_in(component, axes))
 }
