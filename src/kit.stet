@@ -15,6 +15,19 @@ pub data Layer { name: Text, properties: List<Property>, children: List<Size> }
 // The value is normalized JSON, so two values are the same exactly when their texts are.
 pub data Property { name: Text, value: Text }
 
+// Every layer but the frame is inside just one other.
+pub spec fn is_tree(layers: [Layer]) -> Bool {
+  every position in 1..layers.size { times_listed(layers, position) == 1 }
+}
+
+pub spec fn times_listed(layers: [Layer], position: Int) -> Int {
+  layers.sum(layer => times_child(layer, position))
+}
+
+pub spec fn times_child(layer: Layer, position: Int) -> Int {
+  layer.children.count(child => child == position)
+}
+
 Variant is Ordered
 Layer is Ordered
 Property is Ordered

@@ -1,175 +1,170 @@
 // Works out which layers are the same layer in different variants, though some variants lack it, or
 // have it in another position or under another name.
+import ./columns { Column, Row, align, copies_in, has_at_most }
 import ./grid { Placed }
-import ./kit { Layer }
-import ./pairing { Fit }
+import ./kit { Layer, is_tree, times_child, times_listed }
+import ./occurrence { Occurrence, Spot, is_from, layers_of, names, occurrence_at, times_in }
 
-// A layer of one variant. `variant` counts among the placed variants, and `position` among that
-// variant's layers.
-pub data Occurrence { variant: Size, position: Size, layer: read Layer }
+part layers_proofs
 
 // One layer of the component, in each variant that has it. `path` leads to it from the frame by
 // the commonest names, and `parent` is a position among the slots.
 pub data Slot { path: List<Text>, parent: Size?, occurrences: List<Occurrence> }
 
+// The slots hold the variants' own layers, and each of those exactly once.
+pub spec fn is_matching(slots: [Slot], placed: [Placed]) -> Bool {
+  slots.size > 0
+    and is_frame(slots[0], placed)
+    and (every slot in slots { is_sound(slot, placed) })
+    and (every at in 1..slots.size { is_nested(slots[at], slots[..at]) })
+    and every spot: Spot {
+      if is_in_tree(spot, placed) { times_matched(slots, spot) == 1 }
+    }
+}
+
+pub spec fn is_frame(slot: Slot, placed: [Placed]) -> Bool {
+  slot.path.is_empty()
+    and slot.parent is none
+    and slot.occurrences.size == placed.size
+    and every at, it in slot.occurrences { it.variant == at and it.position == 0 }
+}
+
+// Each layer is credited to its own variant, and no variant has two votes.
+pub spec fn is_sound(slot: Slot, placed: [Placed]) -> Bool {
+  (every it in slot.occurrences { is_from(it, placed) })
+    and every variant: Size { layers_of(slot.occurrences, variant) <= 1 }
+}
+
+// Layers are matched only if their parents are.
+spec fn is_nested(slot: Slot, earlier: [Slot]) -> Bool {
+  slot.parent is some(parent)
+    and parent < earlier.size
+    and every it in slot.occurrences { is_inside(it, earlier[parent].occurrences) }
+}
+
+spec fn is_inside(it: Occurrence, parents: [Occurrence]) -> Bool {
+  any parent in parents {
+    parent.variant == it.variant and parent.layer.children.has(it.position)
+  }
+}
+
+// There's a layer at this spot, in a variant whose layers are a tree, as an export's always are.
+spec fn is_in_tree(spot: Spot, placed: [Placed]) -> Bool {
+  0 <= spot.variant < placed.size
+    and 0 <= spot.position < placed[spot.variant].variant.layers.size
+    and is_tree(placed[spot.variant].variant.layers)
+}
+
+spec fn times_matched(slots: [Slot], spot: Spot) -> Int {
+  slots.sum(slot => times_in(slot.occurrences, spot))
+}
+
 // Returns the frame first, and each layer before those that are inside it.
 pub fn match_layers(placed: [Placed]) -> List<Slot> {
-  frames = List.filled_by(placed.size, variant => occurrence_at(placed, variant, 0))
+  claim is_matching(result, placed)
+
   var slots = List<Slot>()
-  var pending: List<Slot> = [Slot { path: [], parent: none, occurrences: frames }]
-  while pending.pop() is some(slot) {
-    columns = align(slot.occurrences.map(parent => children_of(parent, placed)))
-    labels = label_columns(columns)
-    for at, column in reverse columns {
-      path = slot.path + [labels[at]]
-      pending.push(Slot { path, parent: slots.size, occurrences: column.layers })
+  var pending: List<Slot> = [frames(placed)]
+  while not pending.is_empty() {
+    invariant every slot in slots { is_sound(slot, placed) }
+    invariant every slot in pending { is_sound(slot, placed) }
+    invariant every at in 1..slots.size { is_nested(slots[at], slots[..at]) }
+    invariant if slots.is_empty() {
+      pending.size == 1 and is_frame(pending[0], placed)
+    } else {
+      is_frame(slots[0], placed) and every slot in pending { is_nested(slot, slots) }
     }
 
+    invariant every spot: Spot {
+      times_matched(slots, spot) + times_matched(pending, spot)
+        == times_reached(slots, placed, spot)
+    }
+
+    slot = pending.pop() else panic("it isn't empty")
+    pending.append(slots_inside(slot, slots.size, placed))
     slots.push(slot)
+  }
+
+  prove every spot: Spot {
+    if is_in_tree(spot, placed) { times_matched(slots, spot) == 1 }
+  } by {
+    matched_once(slots, placed, spot)
   }
 
   slots
 }
 
-fn occurrence_at(placed: [Placed], variant: Size, position: Size) -> Occurrence {
-  Occurrence { variant, position, layer: placed[variant].variant.layers[position] }
+fn frames(placed: [Placed]) -> Slot {
+  claim is_frame(result, placed) and is_sound(result, placed)
+  claim every spot: Spot {
+    times_in(result.occurrences, spot) == Int(is_top(spot, placed))
+  }
+
+  occurrences = List.filled_by(placed.size, variant => occurrence_at(placed, variant, 0))
+  Slot { path: [], parent: none, occurrences }
 }
 
-// Children are lined up as in a table, with a row for each variant and a column for each layer.
-type Row = List<Occurrence>
+// Matches the children of a slot's layers, and returns the last of them first. `parent` is that
+// slot's position.
+fn slots_inside(take slot: Slot, parent: Size, placed: [Placed]) -> List<Slot> {
+  proved require is_sound(slot, placed)
+  claim every spot: Spot {
+    times_matched(result, spot) == times_inside((old slot).occurrences, spot)
+  }
 
-// A column's heading is the name of its first layer, and `aliases` are the others that it has.
-data Column { layers: List<Occurrence>, aliases: Set<Text> = Set() }
+  claim every inner in result {
+    is_sound(inner, placed)
+      and inner.parent == parent
+      and every it in inner.occurrences { is_inside(it, (old slot).occurrences) }
+  }
 
-fn Column.heading(self) -> Str { @layers[0].layer.name }
+  columns = match_children(slot.occurrences, placed)
+  labels = label_columns(columns)
+  var inner = List.filled_by(columns.size, at => {
+    Slot { path: slot.path + [labels[at]], parent, occurrences: columns[at].layers }
+  })
 
-fn Column.has_name(self, name: Str) -> Bool { name == @heading() or @aliases.has(name) }
+  prove every spot: Spot { times_matched(inner, spot) == copies_in(columns, spot) }
+  inner.reverse()
+  inner
+}
 
-fn Column.add(edit self, child: Occurrence) {
-  from child
+fn match_children(take parents: List<Occurrence>, placed: [Placed]) -> List<Column> {
+  proved require every it in parents { is_from(it, placed) }
+  claim every spot: Spot { copies_in(result, spot) == times_inside(old parents, spot) }
+  claim every variant: Size {
+    has_at_most(result, variant, layers_of(old parents, variant))
+  }
 
-  if not @has_name(child.layer.name) { @aliases.add(child.layer.name) }
-  @layers.push(child)
+  claim every column in result {
+    every it in column.layers { is_from(it, placed) and is_inside(it, old parents) }
+  }
+
+  rows = parents.map(it => children_of(it, placed))
+  prove every row in rows {
+    every it in row { is_from(it, placed) and is_inside(it, parents) }
+  }
+
+  prove every variant: Size {
+    rows.count(row => layers_of(row, variant) > 0) <= layers_of(parents, variant)
+  }
+
+  prove every spot: Spot {
+    rows.sum(row => times_in(row, spot)) == times_inside(parents, spot)
+  }
+
+  align(rows)
 }
 
 fn children_of(parent: Occurrence, placed: [Placed]) -> Row {
+  claim result.size == parent.layer.children.size
+  claim every at, it in result {
+    is_from(it, placed)
+      and it.variant == parent.variant
+      and it.position == parent.layer.children[at]
+  }
+
   parent.layer.children.map(child => occurrence_at(placed, parent.variant, child))
-}
-
-fn names(occurrences: [Occurrence]) -> List<Text> { occurrences.map(it => it.layer.name) }
-
-fn align(take rows: List<Row>) -> List<Column> {
-  // The commonest rows go first, so that the odd ones are fitted to them.
-  var counts = Map<List<Text>, Int>()
-  for row in rows { counts.increment(names(row)) }
-  rows.sort_by(row => -counts[names(row)])
-
-  lineups = counts.keys().sorted_by(lineup => -counts[lineup])
-  var columns = List<Column>()
-  for row in take rows { columns = add_row(columns, row, lineups) }
-  for edit column in columns { column.layers.sort_by(it => it.variant) }
-  columns
-}
-
-// `lineups` has each different list of names that a row has, with the commonest first.
-fn add_row(take columns: List<Column>, take row: Row, lineups: [List<Text>]) -> List<Column> {
-  steps = pair_up(columns, row, lineups)
-  var column_of = Map<Size, Size>(), strays = List<Size>(), vacancies = List<Size>()
-  for step in steps {
-    match step {
-      :both(column, child) => column_of[child] = column
-      :left(column) => vacancies.push(column)
-      :right(child) => strays.push(child)
-    }
-  }
-
-  // A layer that only moved is out of order, so it's found by its name.
-  for child in strays {
-    found = vacancies.find_where(it => columns[it].has_name(row[child].layer.name)) else continue
-    column_of[child] = vacancies.remove(found)
-  }
-
-  for child, column in column_of { columns[column].add(row[child]) }
-
-  // A new column may go anywhere after `earliest`, where the row's previous layer went.
-  var merged = List<Column>(), earliest = 0
-  for step in steps {
-    match step {
-      :both(column, _) | :left(column) => {
-        merged.push(replace(edit columns[column], Column { layers: [] }))
-        if step is :both(_, _) { earliest = merged.size }
-      }
-      :right(child) => if not column_of.has(child) {
-        earliest += place_among(merged[earliest..], row[child].layer.name, lineups)
-        merged.insert(earliest, Column { layers: [row[child]] })
-        earliest += 1
-      }
-    }
-  }
-
-  merged
-}
-
-// A row doesn't say where its new layer stands among the columns that it lacks, so this asks the
-// commonest lineup that has both. A wrong guess would later be taken for the layer's place.
-fn place_among(columns: [Column], name: Str, lineups: [List<Text>]) -> Size {
-  if columns.is_empty() { return 0 }
-
-  var follows = Map<Text, Bool>()
-  for lineup in lineups {
-    own = lineup.find_where(it => it == name) else continue
-    for at, other in lineup { _ = follows.get_or_insert(other, at > own) }
-  }
-
-  columns.find_where(column => follows.get(column.heading()) == true) else columns.size
-}
-
-// Pairs columns with a row's layers, in order. A layer may pair with a column of another name only
-// if there aren't enough columns of its name, and there aren't enough layers of the column's.
-fn pair_up(columns: [Column], row: [Occurrence], lineups: [List<Text>]) -> List<pairing.Step> {
-  headings: List<Text> = columns.map(column => copy column.heading())
-  if headings == names(row) {
-    return List.filled_by(row.size, at => pairing.Step.both(at, at))
-  }
-
-  var surplus = Map<Text, Int>()
-  for child in row { surplus.increment(child.layer.name) }
-  for name in headings { surplus.get_or_insert(name, 0) -= 1 }
-
-  pairing.best_in_order(columns.size, row.size, (at, child) => {
-    column = columns[at]
-    first = column.layers[0].layer
-    layer = row[child].layer
-    if layer.name == first.name {
-      kinds = Int(is_same_kind(layer, first))
-      return Fit { names: 1, kinds, likeness: likeness(layer, first) }
-    }
-
-    may_be_renamed = surplus[layer.name] > 0
-      and surplus[first.name] < 0
-      and column.layers.any(other => is_same_kind(layer, other.layer))
-      and not appears_beside(layer.name, column, headings.count(it => it == first.name), lineups)
-    if not may_be_renamed { return none }
-    Fit { renames: 1, likeness: likeness(layer, first), popularity: column.layers.size }
-  })
-}
-
-// A spinner in an icon's place is an instance of another component, and not a renamed icon.
-fn is_same_kind(a: Layer, b: Layer) -> Bool {
-  ["type", "componentId"].all(name => a.property(name) == b.property(name))
-}
-
-// A name can't be a column's new name if some variant has it as well as that column's layer. Where
-// `namesakes` columns share a heading, that's only certain of a variant that has them all.
-fn appears_beside(name: Str, column: Column, namesakes: Int, lineups: [List<Text>]) -> Bool {
-  lineups.any(lineup => {
-    lineup.any(it => it == name)
-      and lineup.count(it => it != name and column.has_name(it)) >= namesakes
-  })
-}
-
-fn likeness(a: Layer, b: Layer) -> Int {
-  a.properties.count(property => b.properties.has(property))
 }
 
 // Labels each column by its commonest name, with a number if an earlier one has that label too. A

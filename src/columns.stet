@@ -1,0 +1,303 @@
+// Lines up the children of one layer as in a table, with a row for each variant and a column for
+// each child.
+import ./kit { Layer }
+import ./occurrence { Occurrence, Spot, holds, is_at, layers_of, names, times_in }
+import ./pairing { Fit, Step, covers_both, lefts_in, rights_in }
+
+pub type Row = List<Occurrence>
+
+// A column's heading is the name of its first layer, and `aliases` are the others that it has.
+pub data Column { layers: List<Occurrence>, aliases: Set<Text> = Set() }
+
+fn Column.heading(self) -> Str { @layers[0].layer.name }
+
+fn Column.has_name(self, name: Str) -> Bool { name == @heading() or @aliases.has(name) }
+
+fn Column.add(edit self, child: Occurrence) {
+  from child
+
+  if not @has_name(child.layer.name) { @aliases.add(child.layer.name) }
+  @layers.push(child)
+}
+
+pub spec fn copies_in(columns: [Column], spot: Spot) -> Int {
+  columns.sum(column => times_in(column.layers, spot))
+}
+
+pub spec fn has_at_most(columns: [Column], variant: Int, most: Int) -> Bool {
+  every column in columns { layers_of(column.layers, variant) <= most }
+}
+
+pub fn align(take rows: List<Row>) -> List<Column> {
+  claim every column in result {
+    every it in column.layers {
+      any row in old rows { holds(row, it) }
+    }
+  }
+
+  claim every spot: Spot {
+    copies_in(result, spot) == (old rows).sum(row => times_in(row, spot))
+  }
+
+  claim every variant: Size {
+    has_at_most(result, variant, (old rows).count(row => layers_of(row, variant) > 0))
+  }
+
+  // The commonest rows go first, so that the odd ones are fitted to them.
+  var counts = Map<List<Text>, Int>()
+  for row in rows { counts.increment(names(row)) }
+  rows.sort_by(row => -counts[names(row)])
+
+  lineups = counts.keys().sorted_by(lineup => -counts[lineup])
+  var columns = List<Column>()
+  spec sorted = rows
+  for at, row in take rows {
+    invariant every column in columns {
+      every it in column.layers {
+        any done in sorted { holds(done, it) }
+      }
+    }
+
+    invariant every spot: Spot {
+      copies_in(columns, spot) == sorted[..at].sum(done => times_in(done, spot))
+    }
+
+    invariant every variant: Size {
+      has_at_most(columns, variant, sorted[..at].count(done => layers_of(done, variant) > 0))
+    }
+
+    columns = add_row(columns, row, lineups)
+  }
+
+  spec unsorted = columns
+  for at, edit column in columns {
+    invariant columns.size == unsorted.size
+      and every i, it in columns { is_permutation(it.layers, unsorted[i].layers) }
+
+    column.layers.sort_by(it => it.variant)
+  }
+
+  columns
+}
+
+// `lineups` has each different list of names that a row has, with the commonest first.
+fn add_row(take columns: List<Column>, take row: Row, lineups: [List<Text>]) -> List<Column> {
+  claim every column in result {
+    every it in column.layers {
+      holds(row, it) or any other in old columns { holds(other.layers, it) }
+    }
+  }
+
+  claim every spot: Spot {
+    copies_in(result, spot) == copies_in(old columns, spot) + times_in(row, spot)
+  }
+
+  claim every variant: Size {
+    every most: Size {
+      if has_at_most(old columns, variant, most) {
+        has_at_most(result, variant, most + Int(layers_of(row, variant) > 0))
+      }
+    }
+  }
+
+  steps = pair_up(columns, row, lineups)
+  homes = find_homes(steps, columns, row)
+  for child, home in homes {
+    invariant every at, column in columns {
+      every it in column.layers { holds(row, it) or holds((old columns)[at].layers, it) }
+    }
+
+    invariant columns.size == (old columns).size
+    invariant every spot: Spot {
+      copies_in(columns, spot)
+        == copies_in(old columns, spot)
+          + range_list(0, child).count(at => homes[at] is not none and is_at(row[at], spot))
+    }
+
+    invariant every variant: Size {
+      every at, column in columns {
+        layers_of(column.layers, variant)
+          <= layers_of((old columns)[at].layers, variant)
+            + Int(layers_of(row, variant) > 0 and homes[..child].has(at))
+      }
+    }
+
+    if home is some(column) { columns[column].add(row[child]) }
+  }
+
+  with_new_columns(columns, steps, row, homes, lineups)
+}
+
+// For each layer of the row, finds the column that it belongs in, if there is one yet.
+fn find_homes(steps: [Step], columns: [Column], row: [Occurrence]) -> List<Size?> {
+  proved require covers_both(steps, columns.size, row.size)
+  claim result.size == row.size and are_apart(result)
+  claim every step in steps {
+    if step is :both(_, child) { child < result.size and result[child] is not none }
+  }
+
+  var homes = List<Size?>(), vacancies = List<Size>()
+  for at, step in steps {
+    invariant homes.size == rights_in(steps[..at]) and are_apart(homes)
+    invariant vacancies.all_distinct(it => it) and every it in vacancies { not homes.has(it) }
+    invariant every it in vacancies { it < lefts_in(steps[..at]) }
+    invariant every home in homes {
+      if home is some(it) { it < lefts_in(steps[..at]) }
+    }
+
+    invariant every done in steps[..at] {
+      if done is :both(_, child) { child < homes.size and homes[child] is not none }
+    }
+
+    match step {
+      :both(column, _) => homes.push(column)
+      :left(column) => vacancies.push(column)
+      :right(_) => homes.push(none)
+    }
+  }
+
+  // A layer that only moved is out of order, so it's found by its name.
+  for child, it in row {
+    invariant homes.size == row.size and are_apart(homes)
+    invariant vacancies.all_distinct(at => at) and every at in vacancies { not homes.has(at) }
+    invariant every done in steps {
+      if done is :both(_, paired) { paired < homes.size and homes[paired] is not none }
+    }
+
+    if homes[child] is not none { continue }
+    found = vacancies.find_where(at => columns[at].has_name(it.layer.name)) else continue
+    homes[child] = vacancies.remove(found)
+  }
+
+  homes
+}
+
+spec fn are_apart(homes: [Size?]) -> Bool {
+  every i, home in homes {
+    every j in 0..i { home is none or homes[j] != home }
+  }
+}
+
+// Gives each layer that has no home a column of its own.
+fn with_new_columns(
+  take columns: List<Column>,
+  steps: [Step],
+  take row: Row,
+  homes: [Size?],
+  lineups: [List<Text>],
+) -> List<Column> {
+  proved require covers_both(steps, columns.size, row.size) and homes.size == row.size
+  proved require every step in steps {
+    if step is :both(_, child) { child < homes.size and homes[child] is not none }
+  }
+
+  claim every spot: Spot {
+    copies_in(result, spot)
+      == copies_in(old columns, spot)
+        + range_list(0, row.size).count(at => homes[at] is none and is_at(row[at], spot))
+  }
+
+  claim every column in result {
+    (any other in old columns { identical(other.layers, column.layers) })
+      or (column.layers.size == 1 and holds(row, column.layers[0]))
+  }
+
+  // A new column may go anywhere after `earliest`, where the row's previous layer went.
+  var merged = List<Column>(), earliest = 0
+  for done, step in steps {
+    invariant columns.size == (old columns).size
+    invariant 0 <= lefts_in(steps[..done]) <= columns.size
+      and 0 <= rights_in(steps[..done]) <= row.size
+    invariant every at in lefts_in(steps[..done])..columns.size {
+      identical(columns[at], (old columns)[at])
+    }
+
+    invariant every spot: Spot {
+      copies_in(merged, spot)
+        == copies_in((old columns)[..lefts_in(steps[..done])], spot)
+          + range_list(0, rights_in(steps[..done]))
+            .count(at => homes[at] is none and is_at(row[at], spot))
+    }
+
+    invariant every column in merged {
+      (any other in old columns { identical(other.layers, column.layers) })
+        or (column.layers.size == 1 and holds(row, column.layers[0]))
+    }
+
+    match step {
+      :both(column, _) | :left(column) => {
+        merged.push(replace(edit columns[column], Column { layers: [] }))
+        if step is :both(_, _) { earliest = merged.size }
+      }
+      :right(child) => if homes[child] is none {
+        earliest += place_among(merged[earliest..], row[child].layer.name, lineups)
+        merged.insert(earliest, Column { layers: [row[child]] })
+        earliest += 1
+      }
+    }
+  }
+
+  merged
+}
+
+// A row doesn't say where its new layer stands among the columns that it lacks, so this asks the
+// commonest lineup that has both. A wrong guess would later be taken for the layer's place.
+fn place_among(columns: [Column], name: Str, lineups: [List<Text>]) -> Size {
+  if columns.is_empty() { return 0 }
+
+  var follows = Map<Text, Bool>()
+  for lineup in lineups {
+    own = lineup.find_where(it => it == name) else continue
+    for at, other in lineup { _ = follows.get_or_insert(other, at > own) }
+  }
+
+  columns.find_where(column => follows.get(column.heading()) == true) else columns.size
+}
+
+// Pairs columns with a row's layers, in order. A layer may pair with a column of another name only
+// if there aren't enough columns of its name, and there aren't enough layers of the column's.
+fn pair_up(columns: [Column], row: [Occurrence], lineups: [List<Text>]) -> List<Step> {
+  claim covers_both(result, columns.size, row.size)
+
+  headings: List<Text> = columns.map(column => copy column.heading())
+  if headings == names(row) { return pairing.one_to_one(row.size) }
+
+  var surplus = Map<Text, Int>()
+  for child in row { surplus.increment(child.layer.name) }
+  for name in headings { surplus.get_or_insert(name, 0) -= 1 }
+
+  pairing.best_in_order(columns.size, row.size, (at, child) => {
+    column = columns[at]
+    first = column.layers[0].layer
+    layer = row[child].layer
+    if layer.name == first.name {
+      kinds = Int(is_same_kind(layer, first))
+      return Fit { names: 1, kinds, likeness: likeness(layer, first) }
+    }
+
+    may_be_renamed = surplus[layer.name] > 0
+      and surplus[first.name] < 0
+      and column.layers.any(other => is_same_kind(layer, other.layer))
+      and not appears_beside(layer.name, column, headings.count(it => it == first.name), lineups)
+    if not may_be_renamed { return none }
+    Fit { renames: 1, likeness: likeness(layer, first), popularity: column.layers.size }
+  })
+}
+
+// A spinner in an icon's place is an instance of another component, and not a renamed icon.
+fn is_same_kind(a: Layer, b: Layer) -> Bool {
+  ["type", "componentId"].all(name => a.property(name) == b.property(name))
+}
+
+// A name can't be a column's new name if some variant has it as well as that column's layer. Where
+// `namesakes` columns share a heading, that's only certain of a variant that has them all.
+fn appears_beside(name: Str, column: Column, namesakes: Int, lineups: [List<Text>]) -> Bool {
+  lineups.any(lineup => {
+    lineup.any(it => it == name)
+      and lineup.count(it => it != name and column.has_name(it)) >= namesakes
+  })
+}
+
+fn likeness(a: Layer, b: Layer) -> Int {
+  a.properties.count(property => b.properties.has(property))
+}
