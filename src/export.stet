@@ -1,6 +1,6 @@
 // Reads the components out of a design tool's JSON export.
 import json
-import ./kit { Component, Layer, Property, Variant }
+import ./kit { Component, Layer, Property, Variant, is_tree, times_listed }
 
 // The most that the JSON library can read. Its default would stop at 50 levels of layers.
 const max_json_depth = 10_000
@@ -14,13 +14,23 @@ const ignored_members: List<Text> = [
 
 // Returns every component set in the export, however deep it lies, in the order of the file.
 pub fn read_components(source: [u8]) -> List<Component> {
+  claim if succeeds { has_only_trees(result) }
+
   document = json.parse_with(source, json.Options { max_depth: max_json_depth })
   var components = List<Component>()
   find_components(document.root(), edit components)
   components
 }
 
+spec fn has_only_trees(components: [Component]) -> Bool {
+  every component in components {
+    every variant in component.variants { is_tree(variant.layers) }
+  }
+}
+
 fn find_components(node: json.Node, edit components: List<Component>) {
+  claim if has_only_trees(old components) { has_only_trees(components) }
+
   if node.at("type").as_text() == "COMPONENT_SET" {
     variants = node.at("children").list(f: child => read_variant(child))
     return components.push(Component { name: node.at("name").text(), variants })
@@ -34,6 +44,8 @@ fn find_components(node: json.Node, edit components: List<Component>) {
 }
 
 fn read_variant(node: json.Node) -> Variant {
+  claim if succeeds { is_tree(result.layers) }
+
   var layers = List<Layer>()
   _ = add_layer(node, edit layers)
   Variant { name: node.at("name").text(), layers }
@@ -41,6 +53,9 @@ fn read_variant(node: json.Node) -> Variant {
 
 // Adds a layer and then those inside it, and returns its position.
 fn add_layer(node: json.Node, edit layers: List<Layer>) -> Size {
+  claim if succeeds { result == (old layers).size < layers.size }
+  claim if succeeds { lists_each_new(old layers, layers) }
+
   var properties = List<Property>()
   for member in node.entries() {
     add_properties(path_step(member.name), member.value, edit properties)
@@ -51,12 +66,22 @@ fn add_layer(node: json.Node, edit layers: List<Layer>) -> Size {
   layers.push(Layer { name: node.at("name").text(), properties, children: [] })
   if node.at("children").has_value() {
     for child in node.at("children").items() {
+      invariant position < layers.size and lists_each_new(old layers, layers)
+
       child_position = add_layer(child, edit layers)
       layers[position].children.push(child_position)
     }
   }
 
   position
+}
+
+// Of the layers that were added, all but the first have become a child, once.
+spec fn lists_each_new(before: [Layer], after: [Layer]) -> Bool {
+  every position: Size {
+    times_listed(after, position)
+      == times_listed(before, position) + Int(before.size < position < after.size)
+  }
 }
 
 // Takes a value apart, since different choices may govern its parts: in a text's style, the size
