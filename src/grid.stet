@@ -84,17 +84,18 @@ pub spec fn are_all_used(axes: [Axis], variants: [Variant]) -> Bool {
   }
 }
 
+// Each variant that fits is placed where its name says, once.
+pub spec fn is_placing(placed: [Placed], axes: [Axis], variants: [Variant]) -> Bool {
+  is_permutation(placed.map(it => it.variant), variants.filter(it => fits(it.name, axes)))
+    and every it in placed { spells(it.variant.name, axes, it.combination) }
+}
+
 pub fn Grid.new(take variants: List<Variant>) -> Grid {
   claim are_distinct(result.axes)
   claim follow_majority(result.axes.map(axis => axis.name), old variants)
   claim are_all_used(result.axes, old variants)
 
-  // Each variant is either placed where its name says, once, or listed as misnamed.
-  claim every it in result.placed { spells(it.variant.name, result.axes, it.combination) }
-  claim is_permutation(
-    result.placed.map(it => it.variant),
-    (old variants).filter(it => fits(it.name, result.axes)),
-  )
+  claim is_placing(result.placed, result.axes, old variants)
   claim result.placed.size + result.misnamed.size == (old variants).size
   claim result.misnamed
     == (old variants).filter(it => not fits(it.name, result.axes)).map(it => it.name)

@@ -1,10 +1,10 @@
 // Learns a rule for everything that can be said about each layer.
-import json
-import ./grid { Placed }
-import ./kit { Layer }
-import ./layers { Slot }
+import ./grid { Combination, Placed }
+import ./kit { Layer, Property }
+import ./layers { Slot, is_matching }
 import ./learn
-import ./rule { Observation, Rule, Value }
+import ./occurrence { Occurrence }
+import ./rule { Observation, Rule, Value, is_over }
 
 pub type Aspect = presence | name | property(Text)
 
@@ -13,32 +13,122 @@ pub data Subject { layer: List<Text>, aspect: Aspect }
 
 pub data Pattern { subject: Subject, rule: Rule }
 
-// A layer's presence is compared among the variants that have its parent, and the rest among those
-// that have the layer. So a lost layer is one finding, however much was in it.
-pub fn find_patterns(placed: [Placed]) -> List<Pattern> {
-  slots = layers.match_layers(placed)
-  var patterns = List<Pattern>()
-  for slot in slots {
-    if slot.parent is some(parent) {
-      patterns.push(learned(slot, :presence, observe_presence(slot, slots[parent], placed)))
+// What each variant that has a say really has. A layer's presence is compared among the variants
+// that have its parent, and the rest among those that have the layer. So a lost layer is one
+// finding, however much was in it.
+spec fn facts(aspect: Aspect, slot: Slot, slots: [Slot], placed: [Placed]) -> List<Observation> {
+  voters = if aspect is :presence { parents_of(slot, slots) } else { slot.occurrences }
+  voters.map(it => Observation {
+    combination: combination_of(it, placed),
+    value: fact(aspect, slot, it),
+  })
+}
 
-      // No choice may govern a name, since overrides are lost when a buyer switches variants.
-      names = observe(slot, placed, layer => :json(json.quote(layer.name)))
-      subject = Subject { layer: slot.path, aspect: :name }
-      patterns.push(Pattern { subject, rule: Rule([], names) })
-    }
-
-    for name in property_names(slot) {
-      values = observe(slot, placed, layer => property_value(layer, name))
-      patterns.push(learned(slot, :property(name), values))
+spec fn fact(aspect: Aspect, slot: Slot, voter: Occurrence) -> Value {
+  match aspect {
+    :presence => :presence(slot.occurrences.any(it => it.variant == voter.variant))
+    :name => :name(voter.layer.name)
+    :property(name) => {
+      at = voter.layer.properties.find_where(it => it.name == name) else return :unset
+      :json(voter.layer.properties[at].value)
     }
   }
+}
 
+spec fn parents_of(slot: Slot, slots: [Slot]) -> List<Occurrence> {
+  if slot.parent is some(parent) and parent < slots.size { slots[parent].occurrences } else { [] }
+}
+
+spec fn combination_of(it: Occurrence, placed: [Placed]) -> Combination {
+  if it.variant < placed.size { placed[it.variant].combination } else { [] }
+}
+
+spec fn is_about(pattern: Pattern, slot: Slot, slots: [Slot], placed: [Placed]) -> Bool {
+  pattern.subject.layer == slot.path
+    and is_over(pattern.rule, facts(pattern.subject.aspect, slot, slots, placed))
+    and (pattern.subject.aspect is not :name or pattern.rule.axes.is_empty())
+}
+
+// Any layer but the frame may be lost or renamed, and any property that one variant sets may be
+// odd.
+spec fn is_compared(aspect: Aspect, slot: Slot) -> Bool {
+  match aspect {
+    :presence | :name => slot.parent is not none
+    :property(name) => any it in slot.occurrences { sets(it.layer.properties, name) }
+  }
+}
+
+spec fn sets(properties: [Property], name: Str) -> Bool {
+  any property in properties { property.name == name }
+}
+
+// Once the layers are matched, there's a pattern for all that's compared, and for nothing else.
+spec fn describe(patterns: [Pattern], slots: [Slot], placed: [Placed]) -> Bool {
+  (every pattern in patterns {
+    any slot in slots {
+      is_compared(pattern.subject.aspect, slot) and is_about(pattern, slot, slots, placed)
+    }
+  }) and every slot in slots { is_covered(slot, patterns, slots, placed) }
+}
+
+spec fn is_covered(slot: Slot, patterns: [Pattern], slots: [Slot], placed: [Placed]) -> Bool {
+  every aspect: Aspect {
+    if is_compared(aspect, slot) {
+      any pattern in patterns {
+        pattern.subject.aspect == aspect and is_about(pattern, slot, slots, placed)
+      }
+    }
+  }
+}
+
+pub spec fn are_true_of(patterns: [Pattern], placed: [Placed]) -> Bool {
+  any slots: List<Slot> {
+    is_matching(slots, placed) and describe(patterns, slots, placed)
+  }
+}
+
+pub fn find_patterns(placed: [Placed]) -> List<Pattern> {
+  claim are_true_of(result, placed)
+
+  slots = layers.match_layers(placed)
+  var patterns = List<Pattern>()
+  for at, slot in slots {
+    invariant every pattern in patterns {
+      any done in slots {
+        is_compared(pattern.subject.aspect, done) and is_about(pattern, done, slots, placed)
+      }
+    }
+
+    invariant every done in slots[..at] { is_covered(done, patterns, slots, placed) }
+
+    patterns.append(aspects_of(slot).map(aspect => pattern_of(aspect, slot, slots, placed)))
+  }
+
+  prove is_matching(slots, placed) and describe(patterns, slots, placed)
   patterns
 }
 
-fn learned(slot: Slot, take aspect: Aspect, observations: [Observation]) -> Pattern {
-  axes = learn.governing_axes(observations)
+fn aspects_of(slot: Slot) -> List<Aspect> {
+  claim every aspect: Aspect { result.has(aspect) == is_compared(aspect, slot) }
+
+  own: List<Aspect> = if slot.parent is none { [] } else { [:presence, :name] }
+  own + property_names(slot).map(name => Aspect.property(name))
+}
+
+fn pattern_of(aspect: Aspect, slot: Slot, slots: [Slot], placed: [Placed]) -> Pattern {
+  claim result.subject.aspect == aspect and is_about(result, slot, slots, placed)
+
+  observations = match aspect {
+    :presence =>
+      observe_presence(slot, slots[slot.parent else panic("the frame is always there")], placed)
+    :name => observe(slot, placed, layer => :name(layer.name))
+    :property(name) => observe(slot, placed, layer => property_value(layer, name))
+  }
+
+  prove observations == facts(aspect, slot, slots, placed)
+
+  // No choice may govern a name, since overrides are lost when a buyer switches variants.
+  axes: List<Size> = if aspect is :name { [] } else { learn.governing_axes(observations) }
   Pattern { subject: Subject { layer: slot.path, aspect }, rule: Rule(axes, observations) }
 }
 
@@ -61,9 +151,23 @@ fn property_value(layer: Layer, name: Str) -> Value {
 }
 
 fn property_names(slot: Slot) -> List<Text> {
+  claim every name: Text { result.has(name) == is_compared(:property(name), slot) }
+
   var names = Set<Text>()
-  for occurrence in slot.occurrences {
-    for property in occurrence.layer.properties { names.add(property.name) }
+  for at, occurrence in slot.occurrences {
+    invariant every name: Text {
+      names.has(name) == any it in slot.occurrences[..at] { sets(it.layer.properties, name) }
+    }
+
+    for done, property in occurrence.layer.properties {
+      invariant every name: Text {
+        names.has(name)
+          == (sets(occurrence.layer.properties[..done], name)
+            or any it in slot.occurrences[..at] { sets(it.layer.properties, name) })
+      }
+
+      names.add(property.name)
+    }
   }
 
   names.keys().sorted()

@@ -1,12 +1,12 @@
 // Checks one component.
 import ./gaps { any_covers, find_gaps }
 import ./grid {
-  Axis, Combination, Duplicate, Grid, are_all_used, are_distinct, fits, follow_majority, is_drawn,
-  is_on, spells,
+  Axis, Combination, Duplicate, Grid, Placed, are_all_used, are_distinct, fits, follow_majority,
+  is_drawn, is_on, is_placing, spells,
 }
 import ./impossible { Declaration, rules_out }
 import ./kit { Component, Variant }
-import ./patterns { Pattern, find_patterns }
+import ./patterns { Pattern, are_true_of, find_patterns }
 import ./selection { Selection }
 
 // All that was learned and found. The report is written from this alone.
@@ -58,6 +58,11 @@ pub fn Review.new(component: Component, declarations: [Declaration]) -> Review {
   claim are_distinct(result.axes) and are_all_used(result.axes, component.variants)
   claim accounts_for(result, component.variants)
   claim lists_all_gaps(result, component.variants, declarations)
+
+  // The patterns are those of the variants that went in, each under the choices in its name.
+  claim any placed: List<Placed> {
+    is_placing(placed, result.axes, component.variants) and are_true_of(result.patterns, placed)
+  }
 
   // What's missing is all that's neither drawn nor declared impossible, and nothing else.
   claim every it: Combination {

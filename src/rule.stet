@@ -1,10 +1,10 @@
 // Given the axes that govern a property, says what to expect of it, and who disagrees.
 import ./grid { Combination }
-import ./selection { Pick, Selection, alike_on }
+import ./selection { Pick, Selection, alike_on, scope_of }
 import ./vote
 
 // What one variant has for a property, for a layer's name, or for whether the layer is there.
-pub type Value = unset | json(Text) | presence(Bool)
+pub type Value = unset | json(Text) | name(Text) | presence(Bool)
 
 pub data Observation { combination: Combination, value: Value }
 
@@ -58,16 +58,33 @@ pub fn Group.is_unanimous(self) -> Bool { @members.all(member => @expected == me
 
 pub type Rule { pub readonly axes: List<Size>, pub readonly groups: List<Group> }
 
+// Each observation is in one group, with just those that make the same choices on the rule's axes.
+pub spec fn is_over(rule: Rule, observations: [Observation]) -> Bool {
+  rule.groups.all_distinct(group => group.scope)
+    and (every group in rule.groups {
+      group.members.size > 0
+        and group.members
+          == observations.filter(it => scope_of(rule.axes, it.combination) == group.scope)
+    })
+    and every it in observations {
+      any group in rule.groups { scope_of(rule.axes, it.combination) == group.scope }
+    }
+}
+
 pub fn Rule.new(axes: [Size], observations: [Observation]) -> Rule {
-  // A group has all the variants that are comparable, and no others.
-  claim every group in result.groups {
-    group.members == observations.filter(it => alike_on(axes, it.combination) == group.scope)
+  claim result.axes == axes and is_over(result, observations)
+
+  var by_scope = Map<Selection, List<Observation>>()
+  for at, observation in observations {
+    invariant every scope, members in by_scope {
+      members.size > 0
+        and members == observations[..at].filter(it => scope_of(axes, it.combination) == scope)
+    }
+
+    invariant every it in observations[..at] { by_scope.has(scope_of(axes, it.combination)) }
+
+    by_scope.get_or_insert(alike_on(axes, observation.combination), []).push(observation)
   }
 
-  claim every it in observations {
-    any group in result.groups { group.scope == alike_on(axes, it.combination) }
-  }
-
-  by_scope = observations.group_by(it => alike_on(axes, it.combination))
   Rule { axes, groups: by_scope.map((scope, members) => Group(scope, members)) }
 }

@@ -14,8 +14,15 @@ pub spec fn covers(selection: [Pick], combination: Combination) -> Bool {
   }
 }
 
+// What `alike_on` gives, in a form that claims can use on any combination.
+pub spec fn scope_of(axes: [Size], combination: [Size]) -> Selection {
+  axes.map(axis => Pick { axis, choice: combination.get(axis) else 0 })
+}
+
 // Selects the combinations that agree with this one on these axes.
 pub fn alike_on(axes: [Size], combination: [Size]) -> Selection {
+  claim result == scope_of(axes, combination)
+
   axes.map(axis => Pick { axis, choice: combination[axis] })
 }
 

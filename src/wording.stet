@@ -36,6 +36,7 @@ pub fn value_text(value: Value) -> Text {
   match value {
     :unset => "not set"
     :presence(is_present) => if is_present { "present" } else { "absent" }
+    :name(name) => json.quote(name)
     :json(text) => hex_color(text) else text
   }
 }
