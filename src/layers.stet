@@ -55,7 +55,7 @@ spec fn is_in_tree(spot: Spot, placed: [Placed]) -> Bool {
     and is_tree(placed[spot.variant].variant.layers)
 }
 
-spec fn times_matched(slots: [Slot], spot: Spot) -> Int {
+pub spec fn times_matched(slots: [Slot], spot: Spot) -> Int {
   slots.sum(slot => times_in(slot.occurrences, spot))
 }
 

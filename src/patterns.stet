@@ -1,10 +1,10 @@
 // Learns a rule for everything that can be said about each layer.
 import ./grid { Combination, Placed }
-import ./kit { Layer, Property }
-import ./layers { Slot, is_matching }
+import ./kit { Layer, Property, is_tree }
+import ./layers { Slot, is_matching, is_sound, times_matched }
 import ./learn
-import ./occurrence { Occurrence }
-import ./rule { Observation, Rule, Value, is_over }
+import ./occurrence { Occurrence, Spot, is_at, times_in }
+import ./rule { Group, Observation, Rule, Value, is_over }
 
 pub type Aspect = presence | name | property(Text)
 
@@ -171,4 +171,72 @@ fn property_names(slot: Slot) -> List<Text> {
   }
 
   names.keys().sorted()
+}
+
+// These two rule out the harms without `facts`, which would share a mistake that was made in it.
+pub proof fn no_value_is_invented(
+  patterns: [Pattern],
+  slots: [Slot],
+  placed: [Placed],
+  pattern: Pattern,
+  group: Group,
+  member: Observation,
+  property: Property,
+) {
+  require is_matching(slots, placed), describe(patterns, slots, placed)
+  require any it in patterns { identical(it, pattern) }
+  require any it in pattern.rule.groups { identical(it, group) }
+  require group.members.has(member)
+  require pattern.subject.aspect == :property(property.name), member.value == :json(property.value)
+  claim any it in placed {
+    it.combination == member.combination
+      and any layer in it.variant.layers { layer.properties.has(property) }
+  }
+
+  if slots.first_where(it => is_about(pattern, it, slots, placed)) is some(slot) {
+    prove is_sound(slot, placed)
+    prove facts(pattern.subject.aspect, slot, slots, placed).has(member)
+    prove any it in slot.occurrences {
+      combination_of(it, placed) == member.combination
+        and fact(pattern.subject.aspect, slot, it) == member.value
+    }
+
+    prove any it in slot.occurrences {
+      combination_of(it, placed) == member.combination and it.layer.properties.has(property)
+    }
+  }
+}
+
+pub proof fn no_property_is_overlooked(
+  patterns: [Pattern],
+  slots: [Slot],
+  placed: [Placed],
+  variant: Size,
+  position: Size,
+  name: Text,
+) {
+  require is_matching(slots, placed), describe(patterns, slots, placed)
+  require variant < placed.size,
+    is_tree(placed[variant].variant.layers),
+    position < placed[variant].variant.layers.size
+  require sets(placed[variant].variant.layers[position].properties, name)
+  claim any pattern in patterns {
+    pattern.subject.aspect == :property(name) and any group in pattern.rule.groups {
+      any member in group.members {
+        member.combination == placed[variant].combination and member.value is :json(_)
+      }
+    }
+  }
+
+  spot = Spot { variant, position }
+  prove times_matched(slots, spot) == 1
+  prove any slot in slots { times_in(slot.occurrences, spot) > 0 }
+  if slots.first_where(it => times_in(it.occurrences, spot) > 0) is some(slot) {
+    prove any it in slot.occurrences { is_at(it, spot) }
+    prove is_compared(:property(name), slot)
+    prove is_covered(slot, patterns, slots, placed)
+    prove any it in facts(:property(name), slot, slots, placed) {
+      it.combination == placed[variant].combination and it.value is :json(_)
+    }
+  }
 }
