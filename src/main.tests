@@ -44,6 +44,43 @@ test "an impossible combination isn't reported missing" with scenarios {
   })
 }
 
+test "each declaration applies to every component of its name, and to no other" with scenarios {
+  with_tool(() => {
+    kit = ["Tag", "Chip", "Tag", "Pill"].map(name => three_tags.replace("Tag", name)).join(",")
+    write_file("no.json", `{"Tag":["Size=S","State=Off"],"Chip":["Size=S"],"Pill":["Size=L"]}`)
+    outcome = run_command("- --impossible no.json", input: "[{kit}]")
+    expect outcome.exit_code == 1 and outcome.stderr == ""
+    expect outcome.stdout.split_text("\n\n").map(paragraph => paragraph.cut('\n').0) == [
+      "Tag: 3 variants",
+      "Chip: 3 variants",
+      "  Missing: Size=L, State=Off",
+      "Tag: 3 variants",
+      "Pill: 3 variants",
+      "1 finding in 4 components",
+    ]
+  })
+}
+
+test "a variant that's drawn although it's declared impossible is checked" with scenarios {
+  with_tool(() => {
+    write_file("no.json", `{"Tag":["State=Off"]}`)
+    kit = three_tags
+      .replace(`n"}`, `n","children":[{"name":"Label"}]}`)
+      .replace(`f"}`, `f","children":[{"name":"Text"}]}`)
+    outcome = run_command("- --impossible no.json", input: kit)
+    expect outcome.exit_code == 1
+    expect outcome.stdout.contains("found \"Text\" in\n      Size=S, State=Off\n")
+  })
+}
+
+test "a component that's declared twice is refused, so that neither list is dropped"
+    with scenarios {
+  with_tool(() => {
+    expect run_declaring(`{"Tag":["Size=L"],"Tag":["Size=S"]}`)
+      == refusal("no.json: has a duplicate key in an object")
+  })
+}
+
 test "a misspelled declaration hides nothing, and gets a warning" with scenarios {
   with_tool(() => {
     for (name, choices) in [
@@ -56,6 +93,13 @@ test "a misspelled declaration hides nothing, and gets a warning" with scenarios
       expect outcome.stderr
         == "odd-button-out: warning: no component named {name} has the choices {choices}\n"
     }
+  })
+}
+
+test "declarations that can't be read are refused, and not taken to be none" with scenarios {
+  with_tool(() => {
+    expect run_command("- --impossible no.json", input: three_tags)
+      == refusal("no.json: no such file or folder")
   })
 }
 

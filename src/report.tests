@@ -90,6 +90,19 @@ test "a lost layer, a duplicate and a misnamed variant are found" {
       """
 }
 
+test "without a majority for the axes, none are expected and nothing is missing" {
+  var component = button()
+  component.variants.truncate(2)
+  component.variants[1].name = "Kind=Link"
+  expect findings_in(component) == """
+    Misnamed: 2 variants
+      found these names, and didn't check their variants
+        "Kind=Link"
+        "Size=S, State=Rest"
+      no axes are expected, since no list of Axis=Choice pairs has a majority
+    """
+}
+
 test "a missing variant comes with the values that it should have" {
   var component = button()
   component.variants.truncate(8)

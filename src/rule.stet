@@ -54,7 +54,11 @@ pub fn Group.blamed(self) -> List<Observation> {
   @members.filter(member => member.value != expected)
 }
 
-pub fn Group.is_unanimous(self) -> Bool { @members.all(member => @expected == member.value) }
+pub fn Group.is_unanimous(self) -> Bool {
+  claim result == every member in @members { member.value == @members[0].value }
+
+  @members.all(member => @expected == member.value)
+}
 
 pub type Rule { pub readonly axes: List<Size>, pub readonly groups: List<Group> }
 
