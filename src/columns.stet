@@ -52,12 +52,6 @@ pub fn align(take rows: List<Row>) -> List<Column> {
   var columns = List<Column>()
   spec sorted = rows
   for at, row in take rows {
-    invariant every column in columns {
-      every it in column.layers {
-        any done in sorted { holds(done, it) }
-      }
-    }
-
     invariant every spot: Spot {
       copies_in(columns, spot) == sorted[..at].sum(done => times_in(done, spot))
     }
@@ -69,13 +63,7 @@ pub fn align(take rows: List<Row>) -> List<Column> {
     columns = add_row(columns, row, lineups)
   }
 
-  spec unsorted = columns
-  for at, edit column in columns {
-    invariant columns.size == unsorted.size
-      and every i, it in columns { is_permutation(it.layers, unsorted[i].layers) }
-
-    column.layers.sort_by(it => it.variant)
-  }
+  for edit column in columns { column.layers.sort_by(it => it.variant) }
 
   columns
 }
@@ -158,11 +146,7 @@ fn find_homes(steps: [Step], columns: [Column], row: [Occurrence]) -> List<Size?
 
   // A layer that only moved is out of order, so it's found by its name.
   for child, it in row {
-    invariant homes.size == row.size and are_apart(homes)
     invariant vacancies.all_distinct(at => at) and every at in vacancies { not homes.has(at) }
-    invariant every done in steps {
-      if done is :both(_, paired) { paired < homes.size and homes[paired] is not none }
-    }
 
     if homes[child] is not none { continue }
     found = vacancies.find_where(at => columns[at].has_name(it.layer.name)) else continue

@@ -185,12 +185,6 @@ fn axes_of(variants: [Variant]) -> List<Axis> {
   }
 
   prove every it in variants {
-    if parse_choices(it.name) is some(own) {
-      any choices in readable { identical(own, choices) }
-    }
-  }
-
-  prove every it in variants {
     if fits(it.name, axes) and parse_choices(it.name) is some(own) {
       any choices in fitting { identical(own, choices) }
     }

@@ -66,9 +66,7 @@ pub fn match_layers(placed: [Placed]) -> List<Slot> {
   var slots = List<Slot>()
   var pending: List<Slot> = [frames(placed)]
   while not pending.is_empty() {
-    invariant every slot in slots { is_sound(slot, placed) }
     invariant every slot in pending { is_sound(slot, placed) }
-    invariant every at in 1..slots.size { is_nested(slots[at], slots[..at]) }
     invariant if slots.is_empty() {
       pending.size == 1 and is_frame(pending[0], placed)
     } else {
@@ -124,7 +122,6 @@ fn slots_inside(take slot: Slot, parent: Size, placed: [Placed]) -> List<Slot> {
     Slot { path: slot.path + [labels[at]], parent, occurrences: columns[at].layers }
   })
 
-  prove every spot: Spot { times_matched(inner, spot) == copies_in(columns, spot) }
   inner.reverse()
   inner
 }
@@ -141,13 +138,6 @@ fn match_children(take parents: List<Occurrence>, placed: [Placed]) -> List<Colu
   }
 
   rows = parents.map(it => children_of(it, placed))
-  prove every row in rows {
-    every it in row { is_from(it, placed) and is_inside(it, parents) }
-  }
-
-  prove every variant: Size {
-    rows.count(row => layers_of(row, variant) > 0) <= layers_of(parents, variant)
-  }
 
   prove every spot: Spot {
     rows.sum(row => times_in(row, spot)) == times_inside(parents, spot)

@@ -50,11 +50,7 @@ pub fn one_to_one(size: Size) -> List<Step> {
   claim covers_both(result, size, size)
 
   var steps = List<Step>()
-  for at in 0..size {
-    invariant covers_both(steps, at, at)
-
-    steps.push(:both(at, at))
-  }
+  for at in 0..size { steps.push(:both(at, at)) }
 
   steps
 }
@@ -69,8 +65,6 @@ pub fn best_in_order(left_size: Size, right_size: Size, fit: fn(Size, Size) -> F
     invariant has_empty_edges(best, left_size, right_size)
 
     for j in reverse 0..right_size {
-      invariant has_empty_edges(best, left_size, right_size)
-
       best[i][j] = max(best[i + 1][j], best[i][j + 1])
       if fit(i, j) is some(pair) { best[i][j] = max(best[i][j], pair.plus(best[i + 1][j + 1])) }
     }

@@ -104,7 +104,6 @@ pub fn find_patterns(placed: [Placed]) -> List<Pattern> {
     patterns.append(aspects_of(slot).map(aspect => pattern_of(aspect, slot, slots, placed)))
   }
 
-  prove is_matching(slots, placed) and describe(patterns, slots, placed)
   patterns
 }
 
@@ -155,10 +154,6 @@ fn property_names(slot: Slot) -> List<Text> {
 
   var names = Set<Text>()
   for at, occurrence in slot.occurrences {
-    invariant every name: Text {
-      names.has(name) == any it in slot.occurrences[..at] { sets(it.layer.properties, name) }
-    }
-
     for done, property in occurrence.layer.properties {
       invariant every name: Text {
         names.has(name)
@@ -199,10 +194,6 @@ pub proof fn no_value_is_invented(
     prove any it in slot.occurrences {
       combination_of(it, placed) == member.combination
         and fact(pattern.subject.aspect, slot, it) == member.value
-    }
-
-    prove any it in slot.occurrences {
-      combination_of(it, placed) == member.combination and it.layer.properties.has(property)
     }
   }
 }
