@@ -224,9 +224,12 @@ proof fn spelling_is_unique(name: Str, axes: [Axis], a: Combination, b: Combinat
   claim a == b
 }
 
+// The claims about the majority count these, so its own have to say all that it does.
 fn axes_named_by(name: Str) -> List<Text>? {
+  claim (result is none) == (parse_choices(name) is none)
   claim if result is some(names) {
-    names.all_distinct(it => it)
+    names.is_sorted()
+      and names.all_distinct(it => it)
       and parse_choices(name) is some(choices)
       and has_just(choices, names)
   }
