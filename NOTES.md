@@ -7,6 +7,9 @@
   cautious reading: two against one is a majority, but one against one and two against two aren't.
 - **May a layer's name depend on a choice?** Here it may not. "Label" in every light variant and
   "Text" in every dark one is reported.
+- **Is a layer that's both moved and renamed the same layer?** Here it isn't, so one name is
+  reported absent and the other present. Other variants with the new name may then be reported in that
+  way too, even if they have it in the old place.
 
 ## Rules that must always hold
 1. I'm only told to expect a value that more than half of the comparable variants share exactly.
@@ -27,8 +30,13 @@ Values
 Layers
 - A layer is taken to be a renamed one if it has the same place among its neighbors, the same `type`
   and the same `componentId`, and no variant has both names as different layers.
+- Where two layers could each be a third one renamed, but appear together, only one is taken to be it.
 - A change in the order of layers isn't reported. A layer that moves to another parent is absent from
   one and present in the other.
+- Layers that share a name and a parent are told apart by their order. If a variant has fewer of them,
+  `type` and `componentId` say which it has, and then the other properties.
+- A layer is shown by its commonest name. If an earlier one under that parent is shown so too, it gets
+  the first free number, as in "Dot #2".
 - A layer's name and properties are compared only among the variants that have the layer, and its
   presence among those that have its parent.
 

@@ -59,16 +59,27 @@ an inference: a slip that was copied consistently can look like a rule, and a de
 looks like a slip. So the report begins with what was learned.
 
 ## What's proved, and what's tested
-Proved, for any component that has been read, whenever the check finishes:
-- A value is expected when, and only when, more than half of the comparable variants have exactly
-  that value.
-- Every supporting sibling has that value. The variants that differ from it are blamed, and no
-  others. Without a majority nobody is.
-- The missing combinations are exactly those that are neither drawn nor impossible. Matching the
-  words of a variant's name or a declaration to the component's choices is only tested.
-- Reordering the variants changes nothing that's learned or found, even among ties and duplicates.
+The proofs begin once the files have been read, and end before the findings are put into words. They
+hold whenever the check finishes. That it finishes, and doesn't crash, is only tested.
 
-Only tested: reading the files, learning the right axes, matching layers across variants and
-collecting their values, choosing which expected values apply to a missing variant, and the wording
-of the report. The tests include generated kits, and one of 1,101 variants with planted slips. It
-hasn't been tried on a file that Figma itself exported.
+| Proved | Where the proof stops, and tests take over |
+|-|-|
+| The axes are those that most readable names give, with just the choices that some variant has. Each variant is placed where its name says, or listed as misnamed. | Splitting a name at its commas and equals signs, and finding duplicates. |
+| The missing combinations are exactly those that no variant's name gives and no declaration for that component rules out. | Reading the declarations, and wording a block of combinations. |
+| Each layer of each placed variant is matched exactly once, never with another of the same variant, and only with layers whose parents match. | Whether it's matched with the *right* layers, and the path that it's shown under. |
+| Each matched layer's presence, name and properties are all compared, and each value is credited to the variant that has it. | Reading the layers and their values from the export. |
+| Comparable variants are just those that make the same choices on a property's axes. A name has no axes. | Learning the right axes. |
+| A value is expected when, and only when, more than half of the comparable variants have exactly that value. Its siblings have it. The variants that differ from it are blamed, and no others. Without a majority nobody is. | Putting each disagreement in the report. |
+| Each value that's kept for missing variants has such a majority, and its siblings are just those that have it. | Choosing which of those apply to a missing variant. |
+| Reordering the variants changes nothing that's learned or found, even among ties and duplicates. | Reading the export. |
+
+The tests compare with slow, plain versions of the rules, on generated input:
+- What's learned is the best of every set of axes, for up to eight of them.
+- The whole report has just the disagreements, duplicates and values for missing variants that it
+  should, on kits with renamed, lost, moved, nested and same-named layers. In those kits it's clear
+  which layer is which. Where it isn't, as when a layer is both moved and renamed, the tests check
+  only that two names aren't matched if they appear together or are of different kinds, and that
+  a layer that's never renamed isn't split in two.
+
+A script runs the built program on a kit of 1,101 variants with planted slips. It hasn't been tried
+on a file that Figma itself exported.
