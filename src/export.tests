@@ -51,3 +51,11 @@ test "a damaged layer is refused, with its place" {
     ..,
   }
 }
+
+test "a set that an instance swap offers isn't taken for a component" {
+  card = `{"type":"COMPONENT","name":"Card","children":[],"componentPropertyDefinitions":`
+    + `{"Icon#1:0":{"type":"INSTANCE_SWAP","defaultValue":"1:2",`
+    + `"preferredValues":[{"type":"COMPONENT_SET","key":"9f3c"}]}}}`
+  components = read_components("[{card},{one_variant(`"opacity":1`)}]")
+  expect components.map(component => component.name) == ["Button"]
+}
