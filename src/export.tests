@@ -59,3 +59,35 @@ test "a set that an instance swap offers isn't taken for a component" {
   components = read_components("[{card},{one_variant(`"opacity":1`)}]")
   expect components.map(component => component.name) == ["Button"]
 }
+
+// What a page may hold. `wrap` puts all that came before it in a frame.
+type Content = set | set_with_key | instance | swap_offer | catalog | caption | wrap
+
+test "the components are just the sets that were drawn, whatever is around them" (
+  contents: List<Content>,
+) {
+  offer = `{"Icon":{"preferredValues":[{"type":"COMPONENT_SET","key":"9f3c"}]}}`
+  var nodes = List<Text>(), drawn = List<Text>()
+  for at, content in contents {
+    set = one_variant(`"componentProperties":` + offer).replace("Button", "Set {at}")
+    if content is :set | :set_with_key { drawn.push("Set {at}") }
+    node: Text = match content {
+      :set => set
+      :set_with_key => `{"key":"9f3c",` + set[1..]
+      :instance => `{"type":"INSTANCE","name":"Card","componentProperties":` + offer + "}"
+      :swap_offer => `{"type":"COMPONENT","componentPropertyDefinitions":` + offer + "}"
+      :catalog => `{"componentSets":{"1:2":{"key":"9f3c","name":"Button"}}}`
+      :caption => `{"type":"TEXT","name":"COMPONENT_SET","characters":"COMPONENT_SET"}`
+      :wrap => `{"type":"FRAME","children":[` + replace(edit nodes, []).join(",") + "]}"
+    }
+
+    nodes.push(node)
+  }
+
+  expect read_components("[{nodes.join(",")}]").map(component => component.name) == drawn
+}
+
+test "a set that has lost its name or its variants is refused, and not passed over" {
+  members = each(`"key":"9f3c","name":"Tag"`, `"key":"9f3c","children":[]`, `"id":"1:2"`)
+  expect read_components(`{"type":"COMPONENT_SET",` + members + "}") fails json.Error { .. }
+}
