@@ -39,8 +39,9 @@ if nothing was found, 1 if something was, and 2 if it couldn't read its input or
 
 ## What it reads
 The kit is JSON in the shape of Figma's file export. Each object whose `type` is `COMPONENT_SET` is
-a component, wherever it lies. Its `children` are its variants, each named by a choice on every
-*axis*. A layer has a `name` and may have `children`, and its other members are its properties.
+a component, unless it lies inside another or is just a reference by `key`. Its `children` are its
+variants, each named by a choice on every *axis*. A layer has a `name` and may have `children`, and
+its other members are its properties.
 
     {"type": "COMPONENT_SET", "name": "Button", "children": [
       {"name": "Size=Small, State=Rest", "padding": 8,

@@ -31,7 +31,7 @@ spec fn has_only_trees(components: [Component]) -> Bool {
 fn find_components(node: json.Node, edit components: List<Component>) {
   claim if has_only_trees(old components) { has_only_trees(components) }
 
-  if node.at("type").as_text() == "COMPONENT_SET" {
+  if node.at("type").as_text() == "COMPONENT_SET" and not is_reference(node) {
     variants = node.at("children").list(f: child => read_variant(child))
     return components.push(Component { name: node.at("name").text(), variants })
   }
@@ -41,6 +41,11 @@ fn find_components(node: json.Node, edit components: List<Component>) {
     :object(members) => for member in members { find_components(member.value, edit components) }
     else => {}
   }
+}
+
+// An instance swap lists the sets that it offers by their type and key alone.
+fn is_reference(node: json.Node) -> Bool {
+  node.at("key").has_value() and ["name", "children"].all(it => not node.at(it).has_value())
 }
 
 fn read_variant(node: json.Node) -> Variant {
