@@ -61,6 +61,15 @@ test "each declaration applies to every component of its name, and to no other" 
   })
 }
 
+test "a second file of declarations doesn't replace the first" with scenarios {
+  with_tool(() => {
+    write_file("a.json", `{"Tag":["Size=L, State=Off"]}`)
+    write_file("b.json", `{"Tag":["Size=S, State=Off"]}`)
+    expect run_command("- -i a.json -i b.json", input: three_tags)
+      == CommandResult { stdout: "Tag: 3 variants\n\n0 findings in 1 component\n" }
+  })
+}
+
 test "a variant that's drawn although it's declared impossible is checked" with scenarios {
   with_tool(() => {
     write_file("no.json", `{"Tag":["State=Off"]}`)
