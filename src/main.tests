@@ -70,6 +70,19 @@ test "a second file of declarations doesn't replace the first" with scenarios {
   })
 }
 
+test "it doesn't matter how the declarations are divided among files" with scenarios {
+  homes = [each(0..3), each(0..3)]
+  with_tool(() => {
+    kit = ["Tag", "Chip"].map(name => three_tags.replace("Tag", name)).join(",")
+    var files = List.filled(3, List<Text>())
+    files[homes[0]].push(`"Tag":["Size=L"]`)
+    files[homes[1]].push(`"Chip":["State=Off"]`)
+    for at, members in files { write_file("{at}.json", "\{{members.join(",")}}") }
+    outcome = run_command("-i 0.json - --impossible 1.json -i 2.json", input: "[{kit}]")
+    expect outcome.exit_code == 0 and outcome.stderr == ""
+  })
+}
+
 test "a variant that's drawn although it's declared impossible is checked" with scenarios {
   with_tool(() => {
     write_file("no.json", `{"Tag":["State=Off"]}`)
