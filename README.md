@@ -53,6 +53,8 @@ may have any choice, so this covers both themes:
 
     {"Button": ["Size=Small, State=Loading"]}
 
+To use several such files, repeat the option.
+
 ## How it learns
 For each property, it picks the axes that describe the values most briefly, counting each special
 case and each exception. Variants that make the same choices on those axes are *comparable*. This is

@@ -11,9 +11,9 @@ import ./review { Review }
 
 // Finds the variants in an interface kit that are missing or break the pattern.
 data Options {
-  kit: cli.FileOrDash,    // the kit's JSON export, or - for standard input
-  impossible: cli.File?,  // a JSON file of the combinations that can't exist
-  all: Bool,              // show every item of a long list
+  kit: cli.FileOrDash,         // the kit's JSON export, or - for standard input
+  impossible: List<cli.File>,  // a JSON file of the combinations that can't exist
+  all: Bool,                   // show every item of a long list
 }
 
 Options is cli.Cli {
@@ -44,10 +44,9 @@ fn read_kit(file: cli.FileOrDash) -> List<Component> {
   components
 }
 
-fn read_impossible(file: cli.File?) -> List<Declaration> {
-  named = file else return []
-  source = io.read(named.path()) catch e { fail Failure { message: "{e.unquoted()}" } }
-  impossible.read_declarations(source) catch e { fail bad_json(named.text(), e) }
+fn read_impossible(file: cli.File) -> List<Declaration> {
+  source = io.read(file.path()) catch e { fail Failure { message: "{e.unquoted()}" } }
+  impossible.read_declarations(source) catch e { fail bad_json(file.text(), e) }
 }
 
 // It's only a warning, since the export may hold just a part of the kit.
@@ -58,7 +57,7 @@ fn warn_if_unused(declaration: Declaration, reviews: [Review]) {
 }
 
 fn run(options: Options) -> u8 {
-  declarations = read_impossible(options.impossible)
+  declarations = options.impossible.flat_map(file => read_impossible(file))
   reviews = read_kit(options.kit).map(component => Review(component, declarations))
   for declaration in declarations { warn_if_unused(declaration, reviews) }
 
