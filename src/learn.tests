@@ -45,6 +45,11 @@ test "a special case that's kept consistently is a rule" {
   expect learned([4], it => Int(it[0] == 3)) == [0]
 }
 
+test "a button that's colored by its kind, but always gray when disabled, has no fault" {
+  gray = 99
+  expect learned([4, 5, 3], it => if it[1] == 4 { gray } else { it[0] }) == [0, 1]
+}
+
 test "a pair that disagrees isn't explained away" {
   expect learned([3, 2], it => if it == [2, 1] { 99 } else { it[0] }) == [0]
 }
