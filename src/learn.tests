@@ -107,23 +107,57 @@ test "every way to leave out or fill a small grid is learned as a plain search w
 type AxisCount = Size where it <= 8
 
 // The kits are sparse and have duplicates. Some axes govern the value, apart from a share of slips.
-test "with up to eight axes, what's learned is the best of all sets" (
-  axis_count: AxisCount,
-  seed: u32,
-) {
+fn random_observations(axis_count: Size, seed: u32) -> List<Observation> {
   var rng = random.new(seed)
   sizes = List.filled_by(axis_count, _ => 1 + rng.below(3))
   weights = List.filled_by(axis_count, _ => rng.below(2) * rng.below(4))
   slips_in_ten = rng.below(6)
-  observations = List.filled_by(rng.below(24), _ => {
+  List.filled_by(rng.below(24), _ => {
     combination = sizes.map(size => Size(rng.below(size)))
     var value = 0
     for axis, choice in combination { value += weights[axis] * choice }
     if rng.below(10) < slips_in_ten { value = rng.below(4) }
     Observation { combination, value: :json("{value % 4}") }
   })
+}
 
-  expect_best_of_all_sets(axis_count, observations)
+test "with up to eight axes, what's learned is the best of all sets" (
+  axis_count: AxisCount,
+  seed: u32,
+) {
+  expect_best_of_all_sets(axis_count, random_observations(axis_count, seed))
+}
+
+test "a choice never has most of its variants blamed, unless that's one or two" (
+  axis_count: AxisCount,
+  seed: u32,
+) {
+  observations = random_observations(axis_count, seed)
+  blamed = rule.Rule(governing_axes(observations), observations).groups.flat_map(it => it.blamed())
+  for odd in blamed {
+    for axis, choice in odd.combination {
+      count = blamed.count(it => it.combination[axis] == choice)
+      expect count <= 2 or 2 * count <= observations.count(it => it.combination[axis] == choice)
+    }
+  }
+}
+
+// The answer comes from how the kit was made, and not from counting lines. One choice of axis 2
+// replaces the value or adds to it, and axis 3 never matters.
+test "a choice that changes the value wherever it's made governs it, despite a slip" (seed: u32) {
+  var rng = random.new(seed)
+  sizes: List<Size> = [3 + rng.below(3), 2 + rng.below(2), 2 + rng.below(6), 3 + rng.below(2)]
+  has_second_axis = rng.chance(0.5)
+  special = rng.below(sizes[2])
+  is_added = rng.chance(0.5)
+  slip: List<Size> = if rng.chance(0.5) { sizes.map(size => Size(rng.below(size))) } else { [] }
+  axes = learned(sizes, it => {
+    if it == slip { return 0 }
+    usual = it[0] + 10 * it[1] * Int(has_second_axis)
+    if it[2] == special { 100 + usual * Int(is_added) } else { usual }
+  })
+
+  expect axes == if has_second_axis { [0, 1, 2].list() } else { [0, 2].list() }
 }
 
 // No smaller set says anything about these, so nothing leads the search toward them.
