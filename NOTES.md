@@ -44,6 +44,8 @@ Learning
 - Axes whose pattern more than a third of the variants break are chosen only if none do better.
 - Of equally brief descriptions, the one with fewer exceptions wins, then the one with fewer axes, and
   then the first in alphabetical order.
+- If most of the variants with some choice would then be blamed, and at least three, that choice's
+  axis governs too. The one with the most blamed is added first, and then it's asked again.
 - With only one axis, any difference in a property is taken to be governed by it.
 - With up to eight axes, no set of them is overlooked. With more, only the 70 best sets of each size
   are extended.

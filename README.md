@@ -57,7 +57,8 @@ To use several such files, repeat the option.
 
 ## How it learns
 For each property, it picks the axes that describe the values most briefly, counting each special
-case and each exception. Variants that make the same choices on those axes are *comparable*. This is
+case and each exception. It adds any axis with a choice that usually changes the value, as Disabled
+may turn every kind gray. Variants that make the same choices on those axes are *comparable*. This is
 an inference: a slip that was copied consistently can look like a rule, and a deliberate one-off
 looks like a slip. So the report begins with what was learned.
 
@@ -77,7 +78,7 @@ hold whenever the check finishes. That it finishes, and doesn't crash, is only t
 | Reordering the variants changes nothing that's learned or found, even among ties and duplicates. | Reading the export. |
 
 The tests compare with slow, plain versions of the rules, on generated input:
-- What's learned is the best of every set of axes, for up to eight of them.
+- What's learned is what a search of every set of axes gives, for up to eight of them.
 - The whole report has just the disagreements, duplicates and values for missing variants that it
   should, on kits with renamed, lost, moved, nested and same-named layers. In those kits it's clear
   which layer is which. Where it isn't, as when a layer is both moved and renamed, the tests check

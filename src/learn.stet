@@ -3,12 +3,19 @@
 // An account is a usual value, a line for each group that has another, and a line for each variant
 // that isn't with its group's majority. Each axis after the first costs a line too, or any slip
 // could be explained away by a rule that's narrow enough.
-import ./rule { Observation }
+//
+// That overcharges for a choice such as State=Disabled, whose axis multiplies the groups although
+// only one of its choices matters. So such axes are added afterward.
+import ./rule { Observation, Rule }
+import ./selection { Pick, only }
 import ./vote
 
 // How many sets of axes of each size are extended. Eight axes have at most 70 sets of one size, so
 // up to there every set is tried.
 const beam_width = 70
+
+// Two slips may well share a choice by chance.
+const fewest_for_a_rule = 3
 
 // `groups` hold positions in the observations.
 data Candidate { axes: List<Size>, groups: List<List<Size>>, lines: Int, exceptions: Int }
@@ -47,6 +54,38 @@ fn Candidate.most_axes_to_beat(self, variant_count: Size) -> Int {
 }
 
 pub fn governing_axes(observations: [Observation]) -> List<Size> {
+  briefest = briefest_account(observations)
+  if briefest.exceptions < fewest_for_a_rule { return briefest.axes }
+
+  var axes = briefest.axes
+  while overlooked_axis(axes, observations) is some(axis) { axes = (axes + [axis]).sorted() }
+
+  axes
+}
+
+// Finds an axis with a choice that most variants would be blamed for making. It's never one of
+// `axes`, since the blamed are a minority of each group.
+fn overlooked_axis(axes: [Size], observations: [Observation]) -> Size? {
+  totals = count_choices(observations)
+  blamed = count_choices(Rule(axes, observations).groups.flat_map(group => group.blamed()))
+  suspects = blamed.filter_map((pick, count) => {
+    if count >= fewest_for_a_rule and 2 * count > totals[pick] { (-count, pick.axis) } else { none }
+  })
+
+  (_, axis) = try suspects.min()
+  axis
+}
+
+fn count_choices(observations: [Observation]) -> Map<Pick, Int> {
+  var counts = Map<Pick, Int>()
+  for it in observations {
+    for pick in only(it.combination) { counts.increment(pick) }
+  }
+
+  counts
+}
+
+fn briefest_account(observations: [Observation]) -> Candidate {
   values = number_values(observations)
   varying = varying_axes(observations)
   var best = Candidate([], [List.filled_by(values.size, at => Size(at))], values)
@@ -62,7 +101,7 @@ pub fn governing_axes(observations: [Observation]) -> List<Size> {
     }
   }
 
-  best.axes
+  best
 }
 
 // Returns every candidate that has one more axis than one of these.

@@ -69,9 +69,8 @@ fn observed(words: Str) -> List<Observation> {
   })
 }
 
-fn expect_best_of_all_sets(axis_count: Size, observations: [Observation]) {
-  accounts = plain.ranked_accounts(axis_count, observations)
-  expect governing_axes(observations) == accounts[0].axes
+fn expect_as_plain_search(axis_count: Size, observations: [Observation]) {
+  expect governing_axes(observations) == plain.governing_axes(axis_count, observations)
 }
 
 test "a third of the variants may break a pattern, and no more" {
@@ -88,7 +87,7 @@ test "a tie goes to fewer exceptions, then to fewer axes, and then to the first 
 test "the search goes on while its best pattern is broken, however brief that is" {
   observations = observed("10000=a 01000=a 00100=a 00010=a 00001=a 00000=b 00000=b 00000=c")
   expect governing_axes(observations) == [0, 1, 2, 3, 4]
-  expect_best_of_all_sets(5, observations)
+  expect_as_plain_search(5, observations)
 }
 
 test "every way to leave out or fill a small grid is learned as a plain search would" {
@@ -100,7 +99,7 @@ test "every way to leave out or fill a small grid is learned as a plain search w
       observations.push(Observation { combination: [cell / 2, cell % 2], value: :json("{value}") })
     }
 
-    expect_best_of_all_sets(2, observations)
+    expect_as_plain_search(2, observations)
   }
 }
 
@@ -121,11 +120,8 @@ fn random_observations(axis_count: Size, seed: u32) -> List<Observation> {
   })
 }
 
-test "with up to eight axes, what's learned is the best of all sets" (
-  axis_count: AxisCount,
-  seed: u32,
-) {
-  expect_best_of_all_sets(axis_count, random_observations(axis_count, seed))
+test "with up to eight axes, no set of them is overlooked" (axis_count: AxisCount, seed: u32) {
+  expect_as_plain_search(axis_count, random_observations(axis_count, seed))
 }
 
 test "a choice never has most of its variants blamed, unless that's one or two" (
@@ -133,7 +129,7 @@ test "a choice never has most of its variants blamed, unless that's one or two" 
   seed: u32,
 ) {
   observations = random_observations(axis_count, seed)
-  blamed = rule.Rule(governing_axes(observations), observations).groups.flat_map(it => it.blamed())
+  blamed = Rule(governing_axes(observations), observations).groups.flat_map(it => it.blamed())
   for odd in blamed {
     for axis, choice in odd.combination {
       count = blamed.count(it => it.combination[axis] == choice)

@@ -17,8 +17,7 @@ fn observe(kit: [Sketch], layer: Size, value_of: fn(Sketch, Drawn) -> Text) -> L
 }
 
 fn learned(take title: Text, owner: Size, take observations: List<Observation>) -> Topic {
-  accounts = plain.ranked_accounts(axis_names.size, observations)
-  Topic { title, owner, axes: accounts[0].axes, observations }
+  Topic { title, owner, axes: plain.governing_axes(axis_names.size, observations), observations }
 }
 
 fn path_of(kit: [Sketch], layer: Size) -> Text {
