@@ -172,3 +172,15 @@ fn shares_kind(slot: Slot, name: Str) -> Bool {
     a.layer.name == name and b.layer.name != name and a.layer.properties == b.layer.properties
   }))
 }
+
+test "a namesake is told by a kind or a value that the first variant doesn't have" {
+  key = each("componentId", "x")
+  expect matched("Icon:{key}=1 Icon:{key}=2 | Icon:{key}=3 Icon:{key}=4 | Icon:{key}=3")
+    == "Icon=012, Icon #2=01"
+}
+
+test "a namesake that moved is told by its kind" {
+  full = "Dot:type=A Dot:type=B Label Arrow"
+  expect matched("{full} | {full} | Label Arrow Dot:type=B")
+    == "Dot=01, Dot #2=012, Label=012, Arrow=012"
+}
