@@ -184,3 +184,35 @@ test "a namesake that moved is told by its kind" {
   expect matched("{full} | {full} | Label Arrow Dot:type=B")
     == "Dot=01, Dot #2=012, Label=012, Arrow=012"
 }
+
+// Each Dot has its own value at each size, in one property. Some variants have lost some of them,
+// and have the rest moved or renamed. `id` is never seen twice, so only the test can go by it.
+test "a layer is matched with those whose kind or value it shares, at any size" (seed: u32) {
+  var rng = random.new(seed), variants = List<Text>()
+  dots = 2 + rng.below(3)
+  key = ["type", "componentId", "x"][rng.below(3)]
+  for at in 0..11 {
+    is_whole = at < 6
+    size = if is_whole { at % 3 } else { rng.below(3) }
+    kept = rng.sample(
+      List.filled_by(dots, dot => dot),
+      if is_whole { dots } else { 1 + rng.below(dots - 1) },
+    )
+
+    way = if is_whole { 0 } else { rng.below(3) }
+    name = if way == 1 { "Spot" } else { "Dot" }
+    own = kept.sorted().map(dot => "{name}:{key}={dot}-{size}:id={dot}-{at}").join(" ")
+    variants.push(
+      if way == 2 { "Label:type=T Arrow:type=U {own}" } else { "{own} Label:type=T Arrow:type=U" }
+    )
+  }
+
+  rng.shuffle(edit variants)
+  placed = variants.map(words => variant_of(words))
+  slots = match_layers(placed)
+  expect slots.size == 1 + dots + 2
+  for slot in slots {
+    ids = slot.occurrences.map(it => copy (it.layer.property("id") else "").cut('-').0)
+    expect Set.of(ids).size == 1
+  }
+}
