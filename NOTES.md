@@ -34,7 +34,8 @@ Layers
 - A change in the order of layers isn't reported. A layer that moves to another parent is absent from
   one and present in the other.
 - Layers that share a name and a parent are told apart by their order. If a variant has fewer of them,
-  `type` and `componentId` say which it has, and then the other properties.
+  `type` and `componentId` say which it has, and then the other properties, by whether other variants
+  have had those values there. That needs the commonest arrangement to have them all.
 - A layer is shown by its commonest name. If an earlier one under that parent is shown so too, it gets
   the first free number, as in "Dot #2".
 - A layer's name and properties are compared only among the variants that have the layer, and its

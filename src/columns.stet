@@ -3,20 +3,19 @@
 import ./kit { Layer }
 import ./occurrence { Occurrence, Spot, holds, is_at, layers_of, names, times_in }
 import ./pairing { Fit, Step, covers_both, lefts_in, rights_in }
+import ./profile { Profile }
 
 pub type Row = List<Occurrence>
 
-// A column's heading is the name of its first layer, and `aliases` are the others that it has.
-pub data Column { layers: List<Occurrence>, aliases: Set<Text> = Set() }
+// A column's heading is the name of its first layer.
+pub data Column { layers: List<Occurrence> = [], profile: Profile = Profile() }
 
 fn Column.heading(self) -> Str { @layers[0].layer.name }
-
-fn Column.has_name(self, name: Str) -> Bool { name == @heading() or @aliases.has(name) }
 
 fn Column.add(edit self, child: Occurrence) {
   from child
 
-  if not @has_name(child.layer.name) { @aliases.add(child.layer.name) }
+  @profile.add(child.layer)
   @layers.push(child)
 }
 
@@ -149,11 +148,26 @@ fn find_homes(steps: [Step], columns: [Column], row: [Occurrence]) -> List<Size?
     invariant vacancies.all_distinct(at => at) and every at in vacancies { not homes.has(at) }
 
     if homes[child] is not none { continue }
-    found = vacancies.find_where(at => columns[at].has_name(it.layer.name)) else continue
+    found = best_vacancy(vacancies, columns, it.layer) else continue
     homes[child] = vacancies.remove(found)
   }
 
   homes
+}
+
+// Returns a position in the vacancies.
+fn best_vacancy(vacancies: [Size], columns: [Column], layer: Layer) -> Size? {
+  claim if result is some(found) { found < vacancies.size }
+
+  var best: (Size, Fit)? = none
+  for at, column in vacancies {
+    profile = columns[column].profile
+    if not profile.has_name(layer.name) { continue }
+    fit = profile.fit(layer)
+    if best is not some((_, best_fit)) or fit > best_fit { best = (at, fit) }
+  }
+
+  best.map(it => it.0)
 }
 
 spec fn are_apart(homes: [Size?]) -> Bool {
@@ -210,12 +224,14 @@ fn with_new_columns(
 
     match step {
       :both(column, _) | :left(column) => {
-        merged.push(replace(edit columns[column], Column { layers: [] }))
+        merged.push(replace(edit columns[column], Column {}))
         if step is :both(_, _) { earliest = merged.size }
       }
       :right(child) => if homes[child] is none {
         earliest += place_among(merged[earliest..], row[child].layer.name, lineups)
-        merged.insert(earliest, Column { layers: [row[child]] })
+        var column = Column {}
+        column.add(row[child])
+        merged.insert(earliest, column)
         earliest += 1
       }
     }
@@ -252,25 +268,17 @@ fn pair_up(columns: [Column], row: [Occurrence], lineups: [List<Text>]) -> List<
 
   pairing.best_in_order(columns.size, row.size, (at, child) => {
     column = columns[at]
-    first = column.layers[0].layer
+    heading = headings[at]
     layer = row[child].layer
-    if layer.name == first.name {
-      kinds = Int(is_same_kind(layer, first))
-      return Fit { names: 1, kinds, likeness: likeness(layer, first) }
-    }
+    if layer.name == heading { return Fit { ..column.profile.fit(layer), names: 1 } }
 
     may_be_renamed = surplus[layer.name] > 0
-      and surplus[first.name] < 0
-      and column.layers.any(other => is_same_kind(layer, other.layer))
-      and not appears_beside(layer.name, column, headings.count(it => it == first.name), lineups)
+      and surplus[heading] < 0
+      and column.profile.has_kind_of(layer)
+      and not appears_beside(layer.name, column, headings.count(it => it == heading), lineups)
     if not may_be_renamed { return none }
-    Fit { renames: 1, likeness: likeness(layer, first), popularity: column.layers.size }
+    Fit { ..column.profile.fit(layer), renames: 1 }
   })
-}
-
-// A spinner in an icon's place is an instance of another component, and not a renamed icon.
-fn is_same_kind(a: Layer, b: Layer) -> Bool {
-  ["type", "componentId"].all(name => a.property(name) == b.property(name))
 }
 
 // A name can't be a column's new name if some variant has it as well as that column's layer. Where
@@ -278,10 +286,6 @@ fn is_same_kind(a: Layer, b: Layer) -> Bool {
 fn appears_beside(name: Str, column: Column, namesakes: Int, lineups: [List<Text>]) -> Bool {
   lineups.any(lineup => {
     lineup.any(it => it == name)
-      and lineup.count(it => it != name and column.has_name(it)) >= namesakes
+      and lineup.count(it => it != name and column.profile.has_name(it)) >= namesakes
   })
-}
-
-fn likeness(a: Layer, b: Layer) -> Int {
-  a.properties.count(property => b.properties.has(property))
 }
