@@ -27,3 +27,8 @@ def expect_findings(count, variants, layers, name_of):
 
 # A design tool numbers each new shape, so no two variants share a name.
 expect_findings(100, 300, 100, lambda variant, layer: f"Vector {100 * variant + layer}")
+
+# The same in other shapes: wide, long, and with names that a few variants share.
+expect_findings(1000, 6, 1000, lambda variant, layer: f"Vector {variant}.{layer}")
+expect_findings(2, 6000, 2, lambda variant, layer: f"Vector {variant}.{layer}")
+expect_findings(100, 300, 100, lambda variant, layer: f"Vector {variant // 3}.{layer}")
