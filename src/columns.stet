@@ -1,6 +1,7 @@
 // Lines up the children of one layer as in a table, with a row for each variant and a column for
 // each child.
 import ./kit { Layer }
+import ./lineups { Lineups }
 import ./occurrence { Occurrence, Spot, holds, is_at, layers_of, names, times_in }
 import ./pairing { Fit, Step, covers_both, lefts_in, rights_in }
 import ./profile { Profile }
@@ -12,10 +13,10 @@ pub data Column { layers: List<Occurrence> = [], profile: Profile = Profile() }
 
 fn Column.heading(self) -> Str { @layers[0].layer.name }
 
-fn Column.add(edit self, child: Occurrence) {
+fn Column.add(edit self, child: Occurrence, lineups: Lineups) {
   from child
 
-  @profile.add(child.layer)
+  @profile.add(child.layer, lineups)
   @layers.push(child)
 }
 
@@ -47,7 +48,7 @@ pub fn align(take rows: List<Row>) -> List<Column> {
   for row in rows { counts.increment(names(row)) }
   rows.sort_by(row => -counts[names(row)])
 
-  lineups = counts.keys().sorted_by(lineup => -counts[lineup])
+  lineups = Lineups(counts.keys().sorted_by(lineup => -counts[lineup]))
   var columns = List<Column>()
   spec sorted = rows
   for at, row in take rows {
@@ -67,8 +68,8 @@ pub fn align(take rows: List<Row>) -> List<Column> {
   columns
 }
 
-// `lineups` has each different list of names that a row has, with the commonest first.
-fn add_row(take columns: List<Column>, take row: Row, lineups: [List<Text>]) -> List<Column> {
+fn add_row(take columns: List<Column>, take row: Row, lineups: Lineups) -> List<Column> {
+  from columns, row
   claim every column in result {
     every it in column.layers {
       holds(row, it) or any other in old columns { holds(other.layers, it) }
@@ -109,7 +110,7 @@ fn add_row(take columns: List<Column>, take row: Row, lineups: [List<Text>]) -> 
       }
     }
 
-    if home is some(column) { columns[column].add(row[child]) }
+    if home is some(column) { columns[column].add(row[child], lineups) }
   }
 
   with_new_columns(columns, steps, row, homes, lineups)
@@ -182,8 +183,9 @@ fn with_new_columns(
   steps: [Step],
   take row: Row,
   homes: [Size?],
-  lineups: [List<Text>],
+  lineups: Lineups,
 ) -> List<Column> {
+  from columns, row
   proved require covers_both(steps, columns.size, row.size) and homes.size == row.size
   proved require every step in steps {
     if step is :both(_, child) { child < homes.size and homes[child] is not none }
@@ -230,7 +232,7 @@ fn with_new_columns(
       :right(child) => if homes[child] is none {
         earliest += place_among(merged[earliest..], row[child].layer.name, lineups)
         var column = Column {}
-        column.add(row[child])
+        column.add(row[child], lineups)
         merged.insert(earliest, column)
         earliest += 1
       }
@@ -242,29 +244,27 @@ fn with_new_columns(
 
 // A row doesn't say where its new layer stands among the columns that it lacks, so this asks the
 // commonest lineup that has both. A wrong guess would later be taken for the layer's place.
-fn place_among(columns: [Column], name: Str, lineups: [List<Text>]) -> Size {
+fn place_among(columns: [Column], name: Str, lineups: Lineups) -> Size {
   if columns.is_empty() { return 0 }
 
-  var follows = Map<Text, Bool>()
-  for lineup in lineups {
-    own = lineup.find_where(it => it == name) else continue
-    for at, other in lineup { _ = follows.get_or_insert(other, at > own) }
-  }
-
+  follows = lineups.what_follows(name)
   columns.find_where(column => follows.get(column.heading()) == true) else columns.size
 }
 
 // Pairs columns with a row's layers, in order. A layer may pair with a column of another name only
 // if there aren't enough columns of its name, and there aren't enough layers of the column's.
-fn pair_up(columns: [Column], row: [Occurrence], lineups: [List<Text>]) -> List<Step> {
+fn pair_up(columns: [Column], row: [Occurrence], lineups: Lineups) -> List<Step> {
   claim covers_both(result, columns.size, row.size)
 
   headings: List<Text> = columns.map(column => copy column.heading())
   if headings == names(row) { return pairing.one_to_one(row.size) }
 
-  var surplus = Map<Text, Int>()
+  var surplus = Map<Text, Int>(), namesakes = Map<Text, Int>()
   for child in row { surplus.increment(child.layer.name) }
-  for name in headings { surplus.get_or_insert(name, 0) -= 1 }
+  for name in headings {
+    surplus.get_or_insert(name, 0) -= 1
+    namesakes.increment(name)
+  }
 
   pairing.best_in_order(columns.size, row.size, (at, child) => {
     column = columns[at]
@@ -275,17 +275,8 @@ fn pair_up(columns: [Column], row: [Occurrence], lineups: [List<Text>]) -> List<
     may_be_renamed = surplus[layer.name] > 0
       and surplus[heading] < 0
       and column.profile.has_kind_of(layer)
-      and not appears_beside(layer.name, column, headings.count(it => it == heading), lineups)
+      and not column.profile.appears_beside(layer.name, namesakes[heading], lineups)
     if not may_be_renamed { return none }
     Fit { ..column.profile.fit(layer), renames: 1 }
-  })
-}
-
-// A name can't be a column's new name if some variant has it as well as that column's layer. Where
-// `namesakes` columns share a heading, that's only certain of a variant that has them all.
-fn appears_beside(name: Str, column: Column, namesakes: Int, lineups: [List<Text>]) -> Bool {
-  lineups.any(lineup => {
-    lineup.any(it => it == name)
-      and lineup.count(it => it != name and column.profile.has_name(it)) >= namesakes
   })
 }

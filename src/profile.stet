@@ -1,6 +1,7 @@
 // What one layer has been like in the variants so far. No single variant will do for that, since
 // any choice may govern a layer's kind or its properties.
 import ./kit { Layer, Property }
+import ./lineups { Lineups }
 import ./pairing { Fit }
 
 // A spinner in an icon's place is an instance of another component, and not a renamed icon.
@@ -10,19 +11,25 @@ fn kind_of(layer: Layer) -> Kind {
   Kind { layer_type: layer.property("type"), component_id: layer.property("componentId") }
 }
 
-// `values` counts the variants that have each.
+// `values` counts the variants that have each, and `names_in` how often each lineup has these
+// names.
 pub type Profile {
   variant_count: Int = 0,
   names: Set<Text> = Set(),
+  names_in: Map<Size, Int> = Map(),
   kinds: Set<Kind> = Set(),
   values: Map<Property, Int> = Map(),
 }
 
 pub fn Profile.new() -> Profile { Profile {} }
 
-pub fn Profile.add(edit self, layer: Layer) {
+pub fn Profile.add(edit self, layer: Layer, lineups: Lineups) {
+  if not @has_name(layer.name) {
+    @names.add(layer.name)
+    for lineup, count in lineups.having(layer.name) { @names_in.get_or_insert(lineup, 0) += count }
+  }
+
   @variant_count += 1
-  @names.add(layer.name)
   @kinds.add(kind_of(layer))
   for property in layer.properties { @values.increment(property) }
 }
@@ -30,6 +37,15 @@ pub fn Profile.add(edit self, layer: Layer) {
 pub fn Profile.has_name(self, name: Str) -> Bool { @names.has(name) }
 
 pub fn Profile.has_kind_of(self, layer: Layer) -> Bool { @kinds.has(kind_of(layer)) }
+
+// A name can't be this layer's new name if some variant has it as well as this layer. Where
+// `namesakes` layers share a name, that's only certain of a variant that has them all.
+pub fn Profile.appears_beside(self, name: Str, namesakes: Int, lineups: Lineups) -> Bool {
+  is_own = @has_name(name)
+  lineups.having(name).any((lineup, count) => {
+    (@names_in.get(lineup) else 0) - count * Int(is_own) >= namesakes
+  })
+}
 
 // How well a layer fits, apart from its name. A value that's rare here may be a slip, so how common
 // the values are settles a tie.

@@ -44,8 +44,9 @@ pub fn value_text(value: Value) -> Text {
 // Hex rounds a color, so this adds the exact one if it would look like one of the others.
 pub fn value_text_among(value: Value, others: [Value]) -> Text {
   text = value_text(value)
+  :json(exact) = value else return text
   is_ambiguous = others.any(other => other != value and value_text(other) == text)
-  if is_ambiguous and value is :json(exact) { "{text} {exact}" } else { text }
+  if is_ambiguous { "{text} {exact}" } else { text }
 }
 
 data Color is json.Json { r: F64, g: F64, b: F64, a: F64 = 1.0 }
