@@ -216,3 +216,9 @@ test "a layer is matched with those whose kind or value it shares, at any size" 
     expect Set.of(ids).size == 1
   }
 }
+
+test "a layer is renamed if its siblings have it in the same place, though others don't" {
+  left = "Icon:type=I Label"
+  right = "Label Icon:type=I"
+  expect matched("{left} | {left} | {right} | Text Icon:type=I") == "Icon=0123, Label=0123"
+}
