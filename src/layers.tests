@@ -222,3 +222,23 @@ test "a layer is renamed if its siblings have it in the same place, though other
   right = "Label Icon:type=I"
   expect matched("{left} | {left} | {right} | Text Icon:type=I") == "Icon=0123, Label=0123"
 }
+
+// A choice may govern the order of the layers. The renamed variant has a sibling in the same order.
+test "a rename is found in any order of layers that the kit uses" (seed: u32) {
+  var rng = random.new(seed), variants = List<Text>()
+  layers = ["A", "B", "C", "D", "E"].map(name => "{name}:type={rng.below(2)}")[..2 + rng.below(4)]
+  for _ in 0..1 + rng.below(4) {
+    order = rng.sample(layers, layers.size).join(" ")
+    for _ in 0..1 + rng.below(3) { variants.push(order) }
+  }
+
+  renamed = variants[rng.below(variants.size)].replace(["A", "B"][rng.below(2)], "New")
+  for _ in 0..1 + rng.below(3) { variants.push(renamed) }
+  rng.shuffle(edit variants)
+  placed = variants.map(words => variant_of(words))
+  slots = match_layers(placed)
+  expect slots.size == 1 + layers.size
+  for slot in slots {
+    expect Set.of(names(slot.occurrences).filter(name => name != "New")).size == 1
+  }
+}
