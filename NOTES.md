@@ -29,7 +29,8 @@ Values
 
 Layers
 - A layer is taken to be a renamed one if it has the same place among its neighbors, the same `type`
-  and the same `componentId`, and no variant has both names as different layers.
+  and the same `componentId`, and no variant has both names as different layers. Where variants order
+  their layers differently, it's enough that the two names are somewhere between the same neighbors.
 - Where two layers could each be a third one renamed, but appear together, only one is taken to be it.
 - A change in the order of layers isn't reported. A layer that moves to another parent is absent from
   one and present in the other.

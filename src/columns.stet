@@ -89,7 +89,7 @@ fn add_row(take columns: List<Column>, take row: Row, lineups: Lineups) -> List<
   }
 
   steps = pair_up(columns, row, lineups)
-  homes = find_homes(steps, columns, row)
+  homes = find_homes(steps, columns, row, lineups)
   for child, home in homes {
     invariant every at, column in columns {
       every it in column.layers { holds(row, it) or holds((old columns)[at].layers, it) }
@@ -117,7 +117,12 @@ fn add_row(take columns: List<Column>, take row: Row, lineups: Lineups) -> List<
 }
 
 // For each layer of the row, finds the column that it belongs in, if there is one yet.
-fn find_homes(steps: [Step], columns: [Column], row: [Occurrence]) -> List<Size?> {
+fn find_homes(
+  steps: [Step],
+  columns: [Column],
+  row: [Occurrence],
+  lineups: Lineups,
+) -> List<Size?> {
   proved require covers_both(steps, columns.size, row.size)
   claim result.size == row.size and are_apart(result)
   claim every step in steps {
@@ -144,12 +149,12 @@ fn find_homes(steps: [Step], columns: [Column], row: [Occurrence]) -> List<Size?
     }
   }
 
-  // A layer that only moved is out of order, so it's found by its name.
+  // The steps keep to the columns' order, so a layer that's out of that order is left over.
   for child, it in row {
     invariant vacancies.all_distinct(at => at) and every at in vacancies { not homes.has(at) }
 
     if homes[child] is not none { continue }
-    found = best_vacancy(vacancies, columns, it.layer) else continue
+    found = best_vacancy(vacancies, columns, it.layer, lineups) else continue
     homes[child] = vacancies.remove(found)
   }
 
@@ -157,14 +162,12 @@ fn find_homes(steps: [Step], columns: [Column], row: [Occurrence]) -> List<Size?
 }
 
 // Returns a position in the vacancies.
-fn best_vacancy(vacancies: [Size], columns: [Column], layer: Layer) -> Size? {
+fn best_vacancy(vacancies: [Size], columns: [Column], layer: Layer, lineups: Lineups) -> Size? {
   claim if result is some(found) { found < vacancies.size }
 
   var best: (Size, Fit)? = none
   for at, column in vacancies {
-    profile = columns[column].profile
-    if not profile.has_name(layer.name) { continue }
-    fit = profile.fit(layer)
+    fit = columns[column].profile.fit_out_of_order(layer, lineups) else continue
     if best is not some((_, best_fit)) or fit > best_fit { best = (at, fit) }
   }
 

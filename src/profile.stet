@@ -1,7 +1,7 @@
 // What one layer has been like in the variants so far. No single variant will do for that, since
 // any choice may govern a layer's kind or its properties.
 import ./kit { Layer, Property }
-import ./lineups { Lineups }
+import ./lineups { Lineups, Place }
 import ./pairing { Fit }
 
 // A spinner in an icon's place is an instance of another component, and not a renamed icon.
@@ -17,6 +17,7 @@ pub type Profile {
   variant_count: Int = 0,
   names: Set<Text> = Set(),
   names_in: Map<Size, Int> = Map(),
+  places: Set<Place> = Set(),
   kinds: Set<Kind> = Set(),
   values: Map<Property, Int> = Map(),
 }
@@ -26,6 +27,7 @@ pub fn Profile.new() -> Profile { Profile {} }
 pub fn Profile.add(edit self, layer: Layer, lineups: Lineups) {
   if not @has_name(layer.name) {
     @names.add(layer.name)
+    @places.add_all(lineups.places_of(layer.name))
     for lineup, count in lineups.having(layer.name) { @names_in.get_or_insert(lineup, 0) += count }
   }
 
@@ -34,7 +36,7 @@ pub fn Profile.add(edit self, layer: Layer, lineups: Lineups) {
   for property in layer.properties { @values.increment(property) }
 }
 
-pub fn Profile.has_name(self, name: Str) -> Bool { @names.has(name) }
+fn Profile.has_name(self, name: Str) -> Bool { @names.has(name) }
 
 pub fn Profile.has_kind_of(self, layer: Layer) -> Bool { @kinds.has(kind_of(layer)) }
 
@@ -45,6 +47,17 @@ pub fn Profile.appears_beside(self, name: Str, namesakes: Int, lineups: Lineups)
   lineups.having(name).any((lineup, count) => {
     (@names_in.get(lineup) else 0) - count * Int(is_own) >= namesakes
   })
+}
+
+// How well a layer fits that's out of the usual order. It has moved if it has one of these names.
+// It may also be renamed, since a choice can govern the order, as by putting the icon on the right.
+pub fn Profile.fit_out_of_order(self, layer: Layer, lineups: Lineups) -> Fit? {
+  if @has_name(layer.name) { return Fit { ..@fit(layer), names: 1 } }
+
+  is_renamed = @places.has_any(lineups.places_of(layer.name))
+    and @has_kind_of(layer)
+    and not @appears_beside(layer.name, 1, lineups)
+  if is_renamed { Fit { ..@fit(layer), renames: 1 } } else { none }
 }
 
 // How well a layer fits, apart from its name. A value that's rare here may be a slip, so how common
