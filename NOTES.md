@@ -8,8 +8,25 @@
 - **May a layer's name depend on a choice?** Here it may not. "Label" in every light variant and
   "Text" in every dark one is reported.
 - **Is a layer that's both moved and renamed the same layer?** Here it isn't, so one name is
-  reported absent and the other present. Other variants with the new name may then be reported in that
-  way too, even if they have it in the old place.
+  reported absent and the other present. If that follows a choice, as when every Icon=Right variant has
+  its label first and calls it "Text", it's learned as a rule and nothing is reported. Ignoring the
+  place would catch that, but would take a leading and a trailing icon for one layer.
+- **Are two layers that take turns in one place the same layer?** Here they are, if they're of one
+  kind. So a "Ring" rectangle in Focus and an "Overlay" rectangle in Hover are reported as a rename.
+  Letting a choice govern names would quiet that, and miss the "Label" and "Text" above.
+- **How widely must a difference be kept to be a rule?** Here a choice that changes most of its
+  variants is one, so a slip that was copied to every Hover variant isn't reported. But if only two of
+  four kinds turn gray when disabled, those may be blamed. With one axis, or a grid of two by two, a
+  slip can pass for a rule too. The alternative is to let the author declare what governs a property.
+- **Should copies of a duplicate each have a vote?** Here they do, so three copies of one slip outvote
+  two good siblings, which are then blamed. The duplicate is reported too. The alternative is one vote
+  for each combination.
+- **Should a layer's position inside its variant be compared?** Here it isn't, as the export gives it
+  on the canvas. So a label that's been nudged by hand is missed.
+- **Should same-named layers be reported as a fault?** Here they aren't, and which is which is inferred.
+  If a variant lacks one, the inference can be wrong where they're identical, where one's value at one
+  size is the other's at another, or where the commonest arrangement lacks one too. The finding then
+  names the wrong layer, or offers the other one's value.
 
 ## Rules that must always hold
 1. I'm only told to expect a value that more than half of the comparable variants share exactly.
@@ -57,7 +74,7 @@ Combinations
 - Names are matched exactly, apart from spaces around `=` and `,`. A choice can't contain a comma.
 - Combinations that are missing together may be one finding, as in "Size=Small, State=Loading, for
   every Theme". It gives only the values that don't depend on the free axes.
-- Each copy of a duplicate is checked, and counts toward a majority. A misnamed variant is left out.
+- Each copy of a duplicate is checked. A misnamed variant is left out.
 - A variant that's drawn although it was declared impossible is checked like any other.
 - A declaration applies to every component of its name. One that names an unknown component, axis or
   choice hides nothing, and gets a warning that doesn't change the exit code.

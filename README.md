@@ -85,5 +85,8 @@ The tests compare with slow, plain versions of the rules, on generated input:
   only that two names aren't matched if they appear together or are of different kinds, and that
   a layer that's never renamed isn't split in two.
 
-A script runs the built program on a kit of 1,101 variants with planted slips. It hasn't been tried
-on a file that Figma itself exported.
+Learning is also tested on kits that were made from a known rule, and never to blame most of the
+variants with one choice, unless that's one or two.
+
+Scripts run the built program on a kit of 1,101 variants with planted slips, and on kits with up to
+30,000 different layer names. It hasn't been tried on a file that Figma itself exported.
