@@ -242,3 +242,17 @@ test "a rename is found in any order of layers that the kit uses" (seed: u32) {
     expect Set.of(names(slot.occurrences).filter(name => name != "New")).size == 1
   }
 }
+
+// A size's value for the second Text is the next size's for the first.
+test "a value that's usual in both namesakes doesn't go to the one that has it once more" {
+  large = "Text:x=20 Text:x=16"
+  medium = "Text:x=16 Text:x=14"
+  expect matched("{large} | {large} | {medium} | {medium} | {medium} | Text:x=16")
+    == "Text=01234, Text #2=012345"
+}
+
+test "a slip that gives a layer its namesake's value doesn't draw others to it" {
+  full = "Dot:x=1 Dot:x=2"
+  expect matched("{full} | {full} | Dot:x=1 Dot:x=1 | Dot:x=1") == "Dot=0123, Dot #2=012"
+  expect matched("{full} | {full} | Dot:x=2 Dot:x=2 | Dot:x=2") == "Dot=012, Dot #2=0123"
+}
