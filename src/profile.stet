@@ -60,13 +60,13 @@ pub fn Profile.fit_out_of_order(self, layer: Layer, lineups: Lineups) -> Fit? {
   if is_renamed { Fit { ..@fit(layer), renames: 1 } } else { none }
 }
 
-// How well a layer fits, apart from its name. A value that's rare here may be a slip, so how common
-// the values are settles a tie.
+// How well a layer fits, apart from its name. A value that was seen only once may be a slip, so it
+// loses a tie. Higher counts say no more, as they depend on how many variants make each choice.
 pub fn Profile.fit(self, layer: Layer) -> Fit {
   counts = layer.properties.filter_map(property => @values.get(property))
   Fit {
     kinds: Int(@has_kind_of(layer)),
     likeness: counts.size,
-    popularity: @variant_count + counts.sum(),
+    popularity: @variant_count + counts.count(count => count > 1),
   }
 }
