@@ -1,4 +1,4 @@
-// Learns a rule for everything that can be said about each layer.
+// Finds a rule for everything that can be said about each layer.
 import ./grid { Combination, Placed }
 import ./kit { Layer, Property, is_tree }
 import ./layers { Slot, is_matching, is_sound, times_matched }
@@ -11,7 +11,8 @@ pub type Aspect = presence | name | property(Text)
 // `layer` is a path of names, which is empty for the variant's own frame.
 pub data Subject { layer: List<Text>, aspect: Aspect }
 
-pub data Pattern { subject: Subject, rule: Rule }
+// The rule's axes were learned, unless the kit's author stated them.
+pub data Pattern { subject: Subject, rule: Rule, is_stated: Bool }
 
 // What each variant that has a say really has. A layer's presence is compared among the variants
 // that have its parent, and the rest among those that have the layer. So a lost layer is one
@@ -46,7 +47,7 @@ spec fn combination_of(it: Occurrence, placed: [Placed]) -> Combination {
 spec fn is_about(pattern: Pattern, slot: Slot, slots: [Slot], placed: [Placed]) -> Bool {
   pattern.subject.layer == slot.path
     and is_over(pattern.rule, facts(pattern.subject.aspect, slot, slots, placed))
-    and (pattern.subject.aspect is not :name or pattern.rule.axes.is_empty())
+    and (pattern.subject.aspect is not :name or pattern.is_stated or pattern.rule.axes.is_empty())
 }
 
 // Any layer but the frame may be lost or renamed, and any property that one variant sets may be
@@ -87,7 +88,7 @@ pub spec fn are_true_of(patterns: [Pattern], placed: [Placed]) -> Bool {
   }
 }
 
-pub fn find_patterns(placed: [Placed]) -> List<Pattern> {
+pub fn find_patterns(placed: [Placed], stated_for: fn(Subject) -> List<Size>?) -> List<Pattern> {
   claim are_true_of(result, placed)
 
   slots = layers.match_layers(placed)
@@ -101,7 +102,10 @@ pub fn find_patterns(placed: [Placed]) -> List<Pattern> {
 
     invariant every done in slots[..at] { is_covered(done, patterns, slots, placed) }
 
-    patterns.append(aspects_of(slot).map(aspect => pattern_of(aspect, slot, slots, placed)))
+    patterns.append(aspects_of(slot).map(aspect => {
+      stated = stated_for(Subject { layer: copy slot.path, aspect })
+      pattern_of(aspect, slot, slots, placed, stated)
+    }))
   }
 
   patterns
@@ -114,7 +118,13 @@ fn aspects_of(slot: Slot) -> List<Aspect> {
   own + property_names(slot).map(name => Aspect.property(name))
 }
 
-fn pattern_of(aspect: Aspect, slot: Slot, slots: [Slot], placed: [Placed]) -> Pattern {
+fn pattern_of(
+  aspect: Aspect,
+  slot: Slot,
+  slots: [Slot],
+  placed: [Placed],
+  stated: List<Size>?,
+) -> Pattern {
   claim result.subject.aspect == aspect and is_about(result, slot, slots, placed)
 
   observations = match aspect {
@@ -126,9 +136,14 @@ fn pattern_of(aspect: Aspect, slot: Slot, slots: [Slot], placed: [Placed]) -> Pa
 
   prove observations == facts(aspect, slot, slots, placed)
 
-  // No choice may govern a name, since overrides are lost when a buyer switches variants.
-  axes: List<Size> = if aspect is :name { [] } else { learn.governing_axes(observations) }
-  Pattern { subject: Subject { layer: slot.path, aspect }, rule: Rule(axes, observations) }
+  // No axes are learned for a name, since overrides are lost when a buyer switches variants.
+  axes: List<Size> = stated
+    else if aspect is :name { [] } else { learn.governing_axes(observations) }
+  Pattern {
+    subject: Subject { layer: slot.path, aspect },
+    rule: Rule(axes, observations),
+    is_stated: stated is not none,
+  }
 }
 
 fn observe(slot: Slot, placed: [Placed], value_of: fn(Layer) -> Value) -> List<Observation> {

@@ -23,7 +23,7 @@ pub fn Report.new(reviews: [Review], shows_all: Bool) -> Report {
 
 fn Report.add_review(edit self, review: Review) {
   @add_line("{review.component}: {variant_count(review.drawn.size + review.misnamed.size)}")
-  for part in learned_parts(review) { @add_part("  ", part) }
+  for part in rule_parts(review) { @add_part("  ", part) }
   @add_line("")
 
   each_finding(review, finding => {
@@ -40,19 +40,32 @@ fn Report.add_review(edit self, review: Review) {
   })
 }
 
-// Lists what each set of axes governs. Names are left out, since they aren't learned.
-fn learned_parts(review: Review) -> List<Part> {
-  var subjects = Map<List<Size>, List<Text>>()
+// Lists what each set of axes governs. A name is left out unless it's stated, since it isn't
+// learned.
+fn rule_parts(review: Review) -> List<Part> {
+  var subjects = Map<(Bool, List<Size>), List<Text>>()
   for pattern in review.patterns {
-    if pattern.subject.aspect is :name { continue }
-    subjects.get_or_insert(pattern.rule.axes, []).push(subject_text(pattern.subject))
+    if pattern.subject.aspect is :name and not pattern.is_stated { continue }
+    key = (pattern.is_stated, copy pattern.rule.axes)
+    subjects.get_or_insert(key, []).push(subject_text(pattern.subject))
   }
 
-  subjects.keys().sorted_by(axes => (axes.is_empty(), axes.size, axes[..])).map(axes => {
-    names = list_text(axes.map(axis => review.axes[axis].name))
-    heading: Text = if axes.is_empty() { "The same throughout" } else { "Depends on {names}" }
-    Part { heading, items: subjects[axes] }
-  })
+  subjects.keys()
+    .sorted_by(((is_stated, axes)) => (not is_stated, axes.is_empty(), axes.size, axes[..]))
+    .map(key => {
+      (is_stated, axes) = key
+      heading = rule_heading(is_stated, axes.map(axis => review.axes[axis].name))
+      Part { heading, items: subjects[key] }
+    })
+}
+
+fn rule_heading(is_stated: Bool, axis_names: [Text]) -> Text {
+  if axis_names.is_empty() {
+    return if is_stated { "Stated to be the same throughout" } else { "The same throughout" }
+  }
+
+  names = list_text(axis_names)
+  if is_stated { "Stated to depend on {names}" } else { "Depends on {names}" }
 }
 
 fn Report.add_part(edit self, indent: Str, part: Part) {

@@ -8,6 +8,8 @@ import ./impossible { Declaration, rules_out }
 import ./kit { Component, Variant }
 import ./patterns { Pattern, are_true_of, find_patterns }
 import ./selection { Selection }
+import ./stated { Stated, Topic, stated_axes }
+import ./wording { subject_text }
 
 // All that was learned and found. The report is written from this alone.
 pub data Review {
@@ -52,7 +54,11 @@ spec fn accounts_for(review: Review, variants: [Variant]) -> Bool {
   }
 }
 
-pub fn Review.new(component: Component, declarations: [Declaration]) -> Review {
+pub fn Review.new(
+  component: Component,
+  declarations: [Declaration],
+  stated: Stated = Map(),
+) -> Review {
   claim result.component == component.name
   claim follow_majority(result.axes.map(axis => axis.name), component.variants)
   claim are_distinct(result.axes) and are_all_used(result.axes, component.variants)
@@ -71,13 +77,19 @@ pub fn Review.new(component: Component, declarations: [Declaration]) -> Review {
     }
   }
 
-  review_in_order(component.name, standard_order(component.variants), declarations)
+  review_in_order(component.name, standard_order(component.variants), declarations, stated)
 }
 
 // Reordering the variants changes nothing in the review, so it can't change who is blamed.
-pub proof fn order_is_ignored(a: Component, b: Component, declarations: [Declaration]) {
+pub proof fn order_is_ignored(
+  a: Component,
+  b: Component,
+  declarations: [Declaration],
+  stated: Stated,
+) {
   require a.name == b.name, is_permutation(a.variants, b.variants)
-  claim if Review(a, declarations) returns first and Review(b, declarations) returns second {
+  claim if Review(a, declarations, stated) returns first
+      and Review(b, declarations, stated) returns second {
     first == second
   }
 
@@ -103,6 +115,7 @@ fn review_in_order(
   component: Str,
   take variants: List<Variant>,
   declarations: [Declaration],
+  stated: Stated,
 ) -> Review {
   grid = Grid(variants)
   drawn = grid.combinations()
@@ -113,7 +126,9 @@ fn review_in_order(
     drawn,
     misnamed: grid.misnamed,
     duplicates: grid.duplicates(),
-    patterns: find_patterns(grid.placed),
+    patterns: find_patterns(grid.placed, subject => {
+      stated_axes(stated, Topic { component, subject: subject_text(subject) }, grid.axes)
+    }),
     impossible,
     gaps: find_gaps(grid.axes, drawn, impossible),
   }
