@@ -3,7 +3,7 @@ import json
 import ./kit { Component, Layer, Property, Variant, is_tree, times_listed }
 
 // The most that the JSON library can read. Its default would stop at 50 levels of layers.
-const max_json_depth = 10_000
+pub const max_json_depth = 10_000
 
 // These members aren't design: they identify a layer, place it on the canvas or link it to others.
 const ignored_members: List<Text> = [

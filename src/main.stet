@@ -8,16 +8,19 @@ import ./impossible { Declaration }
 import ./kit { Component }
 import ./report { Report }
 import ./review { Review }
+import ./rulebook { Conflict, Rulebook }
+import ./stated { Stated }
 
 // Finds the variants in an interface kit that are missing or break the pattern.
 data Options {
   kit: cli.FileOrDash,         // the kit's JSON export, or - for standard input
   impossible: List<cli.File>,  // a JSON file of the combinations that can't exist
+  rules: List<cli.File>,       // a JSON file of stated rules and accepted exceptions
   all: Bool,                   // show every item of a long list
 }
 
 Options is cli.Cli {
-  kit as "KIT", impossible as "-i --impossible FILE", all as "-a --all"
+  kit as "KIT", impossible as "-i --impossible FILE", rules as "-r --rules FILE", all as "-a --all"
 }
 
 // A file couldn't be read, or the report couldn't be written.
@@ -49,17 +52,46 @@ fn read_impossible(file: cli.File) -> List<Declaration> {
   impossible.read_declarations(source) catch e { fail bad_json(file.text(), e) }
 }
 
-// It's only a warning, since the export may hold just a part of the kit.
+fn read_rules(files: [cli.File]) -> Rulebook {
+  var rules = Rulebook()
+  for file in files {
+    source = io.read(file.path()) catch e { fail Failure { message: "{e.unquoted()}" } }
+    rules.add_file(source) catch e {
+      fail match e {
+        json.Error(error) => bad_json(file.text(), error)
+        Conflict(conflict) => Failure {
+          message: "{file.text()}: two different sets of axes are stated for {conflict.topic.text()}",
+        }
+      }
+    }
+  }
+
+  rules
+}
+
+// What's unused only gets a warning, since the export may hold just a part of the kit.
+fn warn(message: Str) {
+  Log.line("odd-button-out: warning: {system.unquoted_line(message)}")
+}
+
 fn warn_if_unused(declaration: Declaration, reviews: [Review]) {
   if reviews.any(it => declaration.selection_in(it.component, it.axes) is not none) { return }
-  message = "no component named {declaration.component} has the choices {declaration.text}"
-  Log.line("odd-button-out: warning: {system.unquoted_line(message)}")
+  warn("no component named {declaration.component} has the choices {declaration.text}")
+}
+
+fn warn_of_unused_rules(stated: Stated, reviews: [Review]) {
+  applied = Set.of(reviews.flat_map(review => review.stated_topics()))
+  for topic, _ in stated {
+    if not applied.has(topic) { warn("the rule for {topic.text()} applies nowhere") }
+  }
 }
 
 fn run(options: Options) -> u8 {
   declarations = options.impossible.flat_map(file => read_impossible(file))
-  reviews = read_kit(options.kit).map(component => Review(component, declarations))
+  rules = read_rules(options.rules)
+  reviews = read_kit(options.kit).map(component => Review(component, declarations, rules.stated))
   for declaration in declarations { warn_if_unused(declaration, reviews) }
+  warn_of_unused_rules(rules.stated, reviews)
 
   report = Report(reviews, options.all)
   io.write_stdout(report.text) catch e { fail Failure { message: "the report is incomplete: {e}" } }

@@ -80,6 +80,17 @@ pub fn Review.new(
   review_in_order(component.name, standard_order(component.variants), declarations, stated)
 }
 
+// The topics whose stated rules were applied.
+pub fn Review.stated_topics(self) -> List<Topic> {
+  @patterns.filter_map(it => {
+    if it.is_stated {
+      Topic { component: @component, subject: subject_text(it.subject) }
+    } else {
+      none
+    }
+  })
+}
+
 // Reordering the variants changes nothing in the review, so it can't change who is blamed.
 pub proof fn order_is_ignored(
   a: Component,

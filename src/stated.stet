@@ -4,6 +4,8 @@ import ./grid { Axis }
 // `subject` is written as in a finding's title.
 pub data Topic { component: Text, subject: Text }
 
+pub fn Topic.text(self) -> Text { "{@subject} in {@component}" }
+
 // The names of each topic's axes.
 pub type Stated = Map<Topic, Set<Text>>
 

@@ -1,5 +1,6 @@
 // How variants, layers and values are written for a reader.
 import json
+import printf
 import ./grid { Axis, Combination }
 import ./patterns { Subject }
 import ./rule { Value }
@@ -23,13 +24,16 @@ pub fn combination_text(axes: [Axis], combination: Combination) -> Text {
   selection_text(axes, only(combination))
 }
 
+// Rules files name a subject by this, so it's just what the report shows.
 pub fn subject_text(subject: Subject) -> Text {
   layer = subject.layer.join(" > ")
-  match subject.aspect {
+  text: Text = match subject.aspect {
     :presence => "layer {layer}"
     :name => "name of layer {layer}"
     :property(name) => if subject.layer.is_empty() { name } else { "{name} of {layer}" }
   }
+
+  printf.replace_control_chars(text)
 }
 
 pub fn value_text(value: Value) -> Text {

@@ -1,0 +1,204 @@
+// These tests run the real main with --rules, on a simulated machine.
+import json
+import server/scenarios { CommandResult, run_command, write_file }
+import ./main as tool
+
+fn with_tool(scene: fn()) { scenarios.run(tool.main, autostart: false, scene) }
+
+// Each variant is its name, and the rest of its members.
+fn button(variants: [(Text, Text)]) -> Text {
+  children = variants.map(((name, members)) => "\{\"name\":{json.quote(name)},{members}}")
+  `{"type":"COMPONENT_SET","name":"Button","children":[` + children.join(",") + "]}"
+}
+
+// A button with a variant for each size and state. `members` is given their positions.
+fn grid(sizes: Str, states: Str, members: fn(Size, Size) -> Text?) -> Text {
+  var variants = List<(Text, Text)>()
+  for row, size in sizes.words().list() {
+    for column, state in states.words().list() {
+      variants.push(("Size={size}, State={state}", members(row, column) else continue))
+    }
+  }
+
+  button(variants)
+}
+
+fn padding(value: Int) -> Text { "\"padding\":{value}" }
+
+// Each of the rules is a file of its own.
+fn run_with(kit: Str, rules: [Str], flag: Str = "--rules") -> CommandResult {
+  var arguments = "kit.json"
+  write_file("kit.json", kit)
+  for at, source in rules {
+    write_file("{at}.json", source)
+    arguments.add(" {flag} {at}.json")
+  }
+
+  run_command(arguments)
+}
+
+const padding_by_size = `{"Button": {"depends": {"padding": ["Size"]}}}`
+
+test "a stated rule shows up a slip that was copied to every Hover variant" with scenarios {
+  kit = grid("Small Medium Large", "Rest Hover Focus", (size, state) => {
+    padding(8 + 4 * size + Int(state == 1)) + `,"radius":4`
+  })
+
+  with_tool(() => {
+    outcome = run_with(kit, [padding_by_size])
+    expect outcome.exit_code == 1 and outcome.stderr == ""
+    expect outcome.stdout == """
+      Button: 9 variants
+        Stated to depend on Size
+          padding
+        The same throughout
+          radius
+
+        Odd: padding
+          found 17 in
+            Size=Large, State=Hover
+          expected 16, as in 2 of 3 comparable variants with Size=Large
+            Size=Large, State=Focus
+            Size=Large, State=Rest
+
+        Odd: padding
+          found 13 in
+            Size=Medium, State=Hover
+          expected 12, as in 2 of 3 comparable variants with Size=Medium
+            Size=Medium, State=Focus
+            Size=Medium, State=Rest
+
+        Odd: padding
+          found 9 in
+            Size=Small, State=Hover
+          expected 8, as in 2 of 3 comparable variants with Size=Small
+            Size=Small, State=Focus
+            Size=Small, State=Rest
+
+      3 findings in 1 component
+
+      """
+  })
+}
+
+test "a rule holds with one axis, and one for an unknown axis gets a warning" with scenarios {
+  kit = button([
+    ("State=Disabled", `"opacity":0.5,"radius":4`),
+    ("State=Focus", `"opacity":1,"radius":4`),
+    ("State=Hover", `"opacity":1,"radius":5`),
+    ("State=Rest", `"opacity":1,"radius":4`),
+  ])
+
+  with_tool(() => {
+    outcome = run_with(kit, [`{"Button": {"depends": {"radius": [], "opacity": ["Theme"]}}}`])
+    expect outcome.exit_code == 1
+    expect outcome.stderr
+      == "odd-button-out: warning: the rule for opacity in Button applies nowhere\n"
+    expect outcome.stdout == """
+      Button: 4 variants
+        Stated to be the same throughout
+          radius
+        Depends on State
+          opacity
+
+        Odd: radius
+          found 5 in
+            State=Hover
+          expected 4, as in 3 of 4 comparable variants
+            State=Disabled
+            State=Focus
+            State=Rest
+
+      1 finding in 1 component
+
+      """
+  })
+}
+
+test "two layers that take turns may be stated to be named by the state" with scenarios {
+  kit = grid("Small Large", "Hover Focus", (_, state) => {
+    `"children":[{"type":"RECTANGLE","name":"` + ["Overlay", "Ring"][state] + `"}]`
+  })
+
+  with_tool(() => {
+    outcome = run_with(kit, [`{"Button": {"depends": {"name of layer Overlay": ["State"]}}}`], "-r")
+    expect outcome.exit_code == 0 and outcome.stderr == ""
+    expect outcome.stdout == """
+      Button: 4 variants
+        Stated to depend on State
+          name of layer Overlay
+        The same throughout
+          layer Overlay
+          type of Overlay
+
+      0 findings in 1 component
+
+      """
+  })
+}
+
+test "a missing variant's values come from the stated groups" with scenarios {
+  kit = grid("Small Large", "Rest Hover Focus", (size, state) => {
+    if size == 1 and state == 0 { none } else { padding(8) }
+  })
+
+  with_tool(() => {
+    outcome = run_with(kit, [padding_by_size])
+    expect outcome.exit_code == 1 and outcome.stderr == ""
+    expect outcome.stdout == """
+      Button: 5 variants
+        Stated to depend on Size
+          padding
+
+        Missing: Size=Large, State=Rest
+          expected
+            padding: 8
+          as in 2 of 2 comparable variants with Size=Large
+            Size=Large, State=Focus
+            Size=Large, State=Hover
+
+      1 finding in 1 component
+
+      """
+  })
+}
+
+fn even_button() -> Text { grid("Small Large", "Rest Hover", (_, _) => padding(8)) }
+
+fn refusal(message: Str) -> CommandResult {
+  CommandResult { exit_code: 2, stderr: "odd-button-out: {message}\n" }
+}
+
+test "rules that conflict or can't be read are refused, with no report" with scenarios {
+  by_both = `{"Button": {"depends": {"padding": ["Size", "State"]}}}`
+  with_tool(() => {
+    expect run_with(even_button(), [padding_by_size, by_both])
+      == refusal("1.json: two different sets of axes are stated for padding in Button")
+    expect run_with(even_button(), [`{"Button": {"depends": {"padding": "Size"}}}`])
+      == refusal(`0.json: "Button.depends.padding": must be a list`)
+    expect run_command("kit.json -r no.json") == refusal("no.json: no such file or folder")
+  })
+}
+
+test "a rule gets a warning only if it applies to no component of its name" with scenarios {
+  kit = "[{button([("Kind=Link", padding(8))])},{even_button()}]"
+  others = `{"Button": {"depends": {"gap": []}}, "Tag": {"depends": {"padding": ["Size"]}}}`
+  with_tool(() => {
+    outcome = run_with(kit, [padding_by_size, others])
+    expect outcome.exit_code == 0 and outcome.stdout.count("Stated") == 1
+    expect outcome.stderr.lines() == [
+      "odd-button-out: warning: the rule for gap in Button applies nowhere",
+      "odd-button-out: warning: the rule for padding in Tag applies nowhere",
+    ]
+  })
+}
+
+test "a subject with a line break may be copied from its title or from the export" with scenarios {
+  kit = grid("Small Large", "Rest Hover", (_, _) => `"children":[{"name":"Buy\nnow"}]`)
+  subject = each(`layer Buy\nnow`, `layer Buy\ufffdnow`)
+  with_tool(() => {
+    outcome = run_with(kit, [`{"Button": {"depends": {"` + subject + `": ["Size"]}}}`])
+    expect outcome.stderr == ""
+    expect outcome.stdout.contains("Stated to depend on Size\n    layer Buy\u{fffd}now\n")
+  })
+}
