@@ -1,5 +1,6 @@
 // Turns a review into findings, each with its evidence.
 import json
+import ./acceptance { Acceptance, Verdict, exceptions_for }
 import ./forecast { Forecast }
 import ./grid { Axis }
 import ./patterns { Subject }
@@ -21,7 +22,7 @@ pub data Finding { title: Text, parts: List<Part>, details: List<Part> = [] }
 pub data Part { heading: Text, items: List<Text> = [] }
 
 // Findings are passed on one at a time, since each may name most of the variants.
-pub fn each_finding(review: Review, found: fn(Finding)) {
+pub fn each_finding(review: Review, acceptances: [Acceptance], found: fn(Finding)) {
   if not review.misnamed.is_empty() { found(misnamed(review)) }
   for duplicate in review.duplicates {
     found(Finding {
@@ -31,8 +32,13 @@ pub fn each_finding(review: Review, found: fn(Finding)) {
   }
 
   for pattern in review.patterns {
+    exceptions = exceptions_for(acceptances, review.topic(pattern.subject), review.axes)
     for group in pattern.rule.groups {
-      if not group.is_unanimous() { found(disagreement(review.axes, pattern.subject, group)) }
+      if group.is_unanimous() { continue }
+      verdict = Verdict(group, exceptions)
+      if verdict.is_reported {
+        found(disagreement(review.axes, pattern.subject, group, verdict.blamed))
+      }
     }
   }
 
@@ -40,6 +46,43 @@ pub fn each_finding(review: Review, found: fn(Finding)) {
   if review.gaps.is_empty() or review.axes.is_empty() { return }
   forecast = Forecast(review.patterns)
   for gap in review.gaps { found(missing(review.axes, gap, forecast)) }
+}
+
+// `lines` has one for each variant that was hidden, and `used` has the acceptances that hid them.
+pub data Accepted { lines: List<Text>, used: Set<Acceptance> }
+
+pub fn Accepted.new(review: Review, acceptances: [Acceptance]) -> Accepted {
+  var lines = List<Text>(), used = Set<Acceptance>()
+  for pattern in review.patterns {
+    topic = review.topic(pattern.subject)
+    exceptions = exceptions_for(acceptances, topic, review.axes)
+    if exceptions.is_empty() { continue }
+    for group in pattern.rule.groups {
+      hidden = Verdict(group, exceptions).hidden
+      if hidden.is_empty() { continue }
+      lines.append(accepted_lines(review.axes, topic.subject, hidden, values_in(group)))
+      for it in exceptions {
+        if hidden.any(member => it.covers(member)) { used.add(it.acceptance) }
+      }
+    }
+  }
+
+  Accepted { lines: lines.sorted(), used }
+}
+
+fn accepted_lines(
+  axes: [Axis],
+  subject: Str,
+  hidden: [Observation],
+  values: [rule.Value],
+) -> List<Text> {
+  var lines = List<Text>()
+  for value, holders in hidden.group_by(it => it.value) {
+    text = value_text_among(value, values)
+    for name in names(axes, holders) { lines.push("{subject}: {text} in {name}") }
+  }
+
+  lines
 }
 
 fn misnamed(review: Review) -> Finding {
@@ -61,8 +104,8 @@ fn misnamed(review: Review) -> Finding {
   Finding { title: "Misnamed: {variant_count(review.misnamed.size)}", parts: [names, expected] }
 }
 
-fn disagreement(axes: [Axis], subject: Subject, group: Group) -> Finding {
-  values = Set.of(group.members.map(it => it.value)).keys()
+fn disagreement(axes: [Axis], subject: Subject, group: Group, blamed: [Observation]) -> Finding {
+  values = values_in(group)
   whole = comparable(axes, group.members.size, group.scope)
   expected = group.expected else {
     verdict = Part { heading: "no value is expected, since none has a majority of {whole}" }
@@ -82,9 +125,11 @@ fn disagreement(axes: [Axis], subject: Subject, group: Group) -> Finding {
 
   Finding {
     title: "Odd: {subject_text(subject)}",
-    parts: found_values(axes, group.blamed(), values) + [support],
+    parts: found_values(axes, blamed, values) + [support],
   }
 }
+
+fn values_in(group: Group) -> List<rule.Value> { Set.of(group.members.map(it => it.value)).keys() }
 
 fn found_values(axes: [Axis], members: [Observation], values: [rule.Value]) -> List<Part> {
   members.group_by(it => it.value).map((value, holders) => {

@@ -26,7 +26,11 @@ fn variant_of(name: Str, padding: Str, child: Str = "Label") -> Variant {
 
 fn findings_of(variants: [Variant], declarations: [Declaration]) -> List<Finding> {
   var findings = List<Finding>()
-  each_finding(Review(Component { name: "Tag", variants }, declarations), it => findings.push(it))
+  each_finding(
+    Review(Component { name: "Tag", variants }, declarations),
+    [],
+    it => findings.push(it),
+  )
   findings
 }
 

@@ -1,6 +1,7 @@
 // Lays out what was learned and found, for a terminal.
 import printf
-import ./findings { Part, each_finding, variant_count }
+import ./acceptance { Acceptance }
+import ./findings { Accepted, Part, each_finding, variant_count }
 import ./review { Review }
 import ./wording { list_text, subject_text }
 
@@ -11,22 +12,29 @@ pub type Report {
   shows_all: Bool,
   pub readonly text: Text = "",
   pub readonly finding_count: Int = 0,
+  pub readonly used: Set<Acceptance> = Set(),  // the acceptances that hid something
 }
 
-pub fn Report.new(reviews: [Review], shows_all: Bool) -> Report {
+pub fn Report.new(reviews: [Review], shows_all: Bool, acceptances: [Acceptance] = []) -> Report {
   var report = Report { shows_all }
-  for review in reviews { report.add_review(review) }
+  for review in reviews { report.add_review(review, acceptances) }
   count = report.finding_count.with_noun("finding", "findings")
   report.add_line("{count} in {reviews.size.with_noun("component", "components")}")
   report
 }
 
-fn Report.add_review(edit self, review: Review) {
+fn Report.add_review(edit self, review: Review, acceptances: [Acceptance]) {
   @add_line("{review.component}: {variant_count(review.drawn.size + review.misnamed.size)}")
   for part in rule_parts(review) { @add_part("  ", part) }
+  accepted = Accepted(review, acceptances)
+  @used.add_all(accepted.used)
+  if not accepted.lines.is_empty() {
+    @add_part("  ", Part { heading: "Accepted", items: accepted.lines })
+  }
+
   @add_line("")
 
-  each_finding(review, finding => {
+  each_finding(review, acceptances, finding => {
     @finding_count += 1
     @add_line("  {finding.title}")
     for part in finding.parts { @add_part("    ", part) }

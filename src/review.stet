@@ -6,7 +6,7 @@ import ./grid {
 }
 import ./impossible { Declaration, rules_out }
 import ./kit { Component, Variant }
-import ./patterns { Pattern, are_true_of, find_patterns }
+import ./patterns { Pattern, Subject, are_true_of, find_patterns }
 import ./selection { Selection }
 import ./stated { Stated, Topic, stated_axes }
 import ./wording { subject_text }
@@ -80,15 +80,13 @@ pub fn Review.new(
   review_in_order(component.name, standard_order(component.variants), declarations, stated)
 }
 
+pub fn Review.topic(self, subject: Subject) -> Topic {
+  Topic { component: @component, subject: subject_text(subject) }
+}
+
 // The topics whose stated rules were applied.
 pub fn Review.stated_topics(self) -> List<Topic> {
-  @patterns.filter_map(it => {
-    if it.is_stated {
-      Topic { component: @component, subject: subject_text(it.subject) }
-    } else {
-      none
-    }
-  })
+  @patterns.filter_map(it => if it.is_stated { @topic(it.subject) } else { none })
 }
 
 // Reordering the variants changes nothing in the review, so it can't change who is blamed.

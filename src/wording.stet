@@ -55,7 +55,7 @@ pub fn value_text_among(value: Value, others: [Value]) -> Text {
 
 data Color is json.Json { r: F64, g: F64, b: F64, a: F64 = 1.0 }
 
-fn hex_color(text: Str) -> Text? {
+pub fn hex_color(text: Str) -> Text? {
   color = json.decode_strict<Color>(text) catch _ { return none }
   alpha: Text = if color.a == 1.0 { "" } else { try hex_channel(color.a) }
   "#{try hex_channel(color.r)}{try hex_channel(color.g)}{try hex_channel(color.b)}{alpha}"
