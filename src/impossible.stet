@@ -12,16 +12,18 @@ pub fn read_declarations(source: [u8]) -> List<Declaration> {
   document = json.parse(source)
   var declarations = List<Declaration>()
   for member in document.root().entries() {
-    for item in member.value.items() {
-      text = item.text()
-      choices = parse_choices(text)
-        else fail item.error("must be Axis=Choice pairs between commas, with no axis twice")
-      pairs = choices.entry_list().map(entry => (entry.key, entry.value))
-      declarations.push(Declaration { component: member.name, text, choices: pairs })
-    }
+    for item in member.value.items() { declarations.push(read_declaration(member.name, item)) }
   }
 
   declarations
+}
+
+pub fn read_declaration(component: Str, node: json.Node) -> Declaration {
+  text = node.text()
+  choices = parse_choices(text)
+    else fail node.error("must be Axis=Choice pairs between commas, with no axis twice")
+  pairs = choices.entry_list().map(entry => (entry.key, entry.value))
+  Declaration { component, text, choices: pairs }
 }
 
 // The declaration names this component, and the combination has every choice that it lists.

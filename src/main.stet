@@ -3,13 +3,14 @@ import cli
 import io
 import json
 import system
+import ./acceptance { Acceptance }
 import ./export
 import ./impossible { Declaration }
 import ./kit { Component }
 import ./report { Report }
 import ./review { Review }
 import ./rulebook { Conflict, Rulebook }
-import ./stated { Stated }
+import ./stated { Stated, Topic }
 
 // Finds the variants in an interface kit that are missing or break the pattern.
 data Options {
@@ -86,6 +87,14 @@ fn warn_of_unused_rules(stated: Stated, reviews: [Review]) {
   }
 }
 
+fn warn_of_unused_acceptances(acceptances: [Acceptance], report: Report) {
+  for it in acceptances {
+    if report.used.has(it) { continue }
+    topic = Topic { component: it.variants.component, subject: it.subject }
+    warn("accepting {it.found} for {topic.text()} with {it.variants.text} hides nothing")
+  }
+}
+
 fn run(options: Options) -> u8 {
   declarations = options.impossible.flat_map(file => read_impossible(file))
   rules = read_rules(options.rules)
@@ -93,7 +102,8 @@ fn run(options: Options) -> u8 {
   for declaration in declarations { warn_if_unused(declaration, reviews) }
   warn_of_unused_rules(rules.stated, reviews)
 
-  report = Report(reviews, options.all)
+  report = Report(reviews, options.all, rules.acceptances)
+  warn_of_unused_acceptances(rules.acceptances, report)
   io.write_stdout(report.text) catch e { fail Failure { message: "the report is incomplete: {e}" } }
   if report.finding_count == 0 { 0 } else { 1 }
 }

@@ -1,32 +1,36 @@
 // Reads the files in which the kit's author corrects the checker.
 import json
 import printf
+import ./acceptance { Acceptance }
 import ./export { max_json_depth }
+import ./impossible { read_declaration }
 import ./stated { Stated, Topic }
 
 // All that the rules files say, taken together.
-pub type Rulebook { pub readonly stated: Stated }
+pub type Rulebook { pub readonly stated: Stated, pub readonly acceptances: List<Acceptance> }
 
-pub fn Rulebook.new() -> Rulebook { Rulebook { stated: Map() } }
+// Two different sets of axes were stated for this topic.
+pub data Conflict { topic: Topic }
 
-// Reads an object such as {"Button": {"depends": {"padding": ["Size"]}}}.
+pub fn Rulebook.new() -> Rulebook { Rulebook { stated: Map(), acceptances: [] } }
+
+// Reads an object such as {"Button": {"depends": {"padding": ["Size"]}, "accept": []}}.
 pub fn Rulebook.add_file(edit self, source: [u8]) {
   // A name that's repeated within a file counts just as it would in a second file.
   options = json.Options { max_depth: max_json_depth, allow_duplicates: true }
   document = json.parse_with(source, options)
   for component in document.root().entries() {
-    component.value.deny_unknown_names(["depends"])
+    component.value.deny_unknown_names(["depends", "accept"])
     for member in component.value.entries() {
-      for rule in member.value.entries() {
-        @add_rule(topic_of(component.name, rule.name), rule.value)
+      if member.name == "accept" {
+        @acceptances.append(member.value.list(f: item => read_acceptance(component.name, item)))
+      } else {
+        for rule in member.value.entries() {
+          @add_rule(Topic { component: component.name, subject: as_title(rule.name) }, rule.value)
+        }
       }
     }
   }
-}
-
-// A subject may be copied from the export as well as from a title, which hides control characters.
-fn topic_of(component: Str, subject: Str) -> Topic {
-  Topic { component, subject: printf.replace_control_chars(subject) }
 }
 
 fn Rulebook.add_rule(edit self, topic: Topic, node: json.Node) {
@@ -36,5 +40,18 @@ fn Rulebook.add_rule(edit self, topic: Topic, node: json.Node) {
   @stated[topic] = axes
 }
 
-// Two different sets of axes were stated for this topic.
-pub data Conflict { topic: Topic }
+fn read_acceptance(component: Str, node: json.Node) -> Acceptance {
+  node.deny_unknown_names(["what", "in", "found"])
+  if node.has_duplicate_names() { fail node.error("has a duplicate key in an object") }
+
+  // Null is a value here, so it mustn't be confused with a member that's left out.
+  found = node.get("found") else fail node.at("found").error("is needed")
+  Acceptance {
+    subject: as_title(node.at("what").text()),
+    variants: read_declaration(component, node.at("in")),
+    found: json.normalize(found.json()),
+  }
+}
+
+// A subject may be copied from the export as well as from a title, which hides control characters.
+fn as_title(subject: Str) -> Text { printf.replace_control_chars(subject) }

@@ -16,13 +16,42 @@ test "a file of another shape is refused" {
     `{"Tag":{"depends":{"gap":"Size"}}}`,
     `{"Tag":{"depends":{"gap":null}}}`,
     `{"Tag":{"depends":{"gap":[1]}}}`,
+    `{"Tag":{"accept":null}}`,
+    `{"Tag":{"accept":{"what":"gap","in":"Size=S","found":1}}}`,
+    `{"Tag":{"accept":["gap"]}}`,
   )
 
   expect read_files([source]) fails json.Error { .. }
 }
 
+fn accepting(members: Str) -> Text { `{"Tag":{"accept":[{` + members + "}]}}" }
+
+test "an acceptance needs each of its three members once, and has no others" {
+  members = each(
+    `"in":"Size=S","found":1`,
+    `"what":"gap","found":1`,
+    `"what":"gap","in":"Size=S"`,
+    `"what":"gap","in":"Size=S","found":1,"why":"brand"`,
+    `"what":"gap","in":"Size=S","found":1,"found":2`,
+    `"what":null,"in":"Size=S","found":1`,
+    `"what":"gap","in":["Size=S"],"found":1`,
+    `"what":"gap","in":"","found":1`,
+    `"what":"gap","in":"Size=S, Size=L","found":1`,
+  )
+
+  expect read_files([accepting(members)]) fails json.Error { .. }
+}
+
+test "every file's acceptances are kept, and a value's spelling doesn't matter" {
+  values = ["6.0", "null", "[ ]", `"\u0041"`, `{"r": 1.0, "g": 0, "b": 0}`]
+  sources = values.map(value => accepting(`"what":"gap","in":"Size = S","found":` + value))
+  acceptances = read_files(sources.map(it => it[..])).acceptances
+  expect acceptances.map(it => it.found) == ["6", "null", "[]", `"A"`, `{"b":0,"g":0,"r":1}`]
+}
+
 test "there may be nothing to say" {
-  expect read_files([`{}`, `{"Tag":{}}`, `{"Tag":{"depends":{}}}`]).stated.is_empty()
+  rulebook = read_files([`{}`, `{"Tag":{}}`, `{"Tag":{"depends":{},"accept":[]}}`])
+  expect rulebook.stated.is_empty() and rulebook.acceptances.is_empty()
 }
 
 // Two rules for one component: in two files, or in one that repeats a name at each level.

@@ -202,3 +202,152 @@ test "a subject with a line break may be copied from its title or from the expor
     expect outcome.stdout.contains("Stated to depend on Size\n    layer Buy\u{fffd}now\n")
   })
 }
+
+test "a color, an unset property and a lost layer can be accepted" with scenarios {
+  kit = grid("Small Medium Large", "Rest Hover Focus", (size, state) => {
+    color = if (size, state) == (2, 1) { `"r":1,"g":0,"b":0` } else { `"r":0,"g":0.4,"b":1` }
+    icon = if (size, state) == (0, 0) { "" } else { `{"name":"Icon"}` }
+    gap = if (size, state) == (1, 2) { "" } else { `,"gap":4` }
+    `"color":{` + color + `,"a":1},"children":[` + icon + "]" + gap
+  })
+
+  rules = `{"Button": {"accept": [`
+    + `{"what": "layer Icon", "in": "State=Rest, Size=Small", "found": false},`
+    + `{"what": "color", "in": "Size=Large", "found": "#FF0000"},`
+    + `{"what": "gap", "in": "Size=Medium, State=Focus", "found": null}]}}`
+  with_tool(() => {
+    outcome = run_with(kit, [rules])
+    expect outcome.exit_code == 0 and outcome.stderr == ""
+    expect outcome.stdout == """
+      Button: 9 variants
+        The same throughout
+          color
+          gap
+          layer Icon
+        Accepted
+          color: #FF0000 in Size=Large, State=Hover
+          gap: not set in Size=Medium, State=Focus
+          layer Icon: absent in Size=Small, State=Rest
+
+      0 findings in 1 component
+
+      """
+  })
+}
+
+test "an Odd finding keeps the variants that aren't covered" with scenarios {
+  radii = [[5, 4, 4], [4, 4, 6], [4, 6, 4]]
+  kit = grid(
+    "Small Medium Large",
+    "Rest Hover Focus",
+    (size, state) => "\"radius\":{radii[size][state]}",
+  )
+  rules = `{"Button": {"accept": [`
+    + `{"what": "radius", "in": "Size=Large, State=Hover", "found": 6.0},`
+    + `{"what": "radius", "in": "Size=Small, State=Rest", "found": 7}]}}`
+  with_tool(() => {
+    outcome = run_with(kit, [rules])
+    expect outcome.exit_code == 1
+    expect outcome.stderr
+      == "odd-button-out: warning: "
+        + "accepting 7 for radius in Button with Size=Small, State=Rest hides nothing\n"
+    expect outcome.stdout == """
+      Button: 9 variants
+        The same throughout
+          radius
+        Accepted
+          radius: 6 in Size=Large, State=Hover
+
+        Odd: radius
+          found 6 in
+            Size=Medium, State=Focus
+          found 5 in
+            Size=Small, State=Rest
+          expected 4, as in 6 of 9 comparable variants
+            Size=Large, State=Focus
+            Size=Large, State=Rest
+            Size=Medium, State=Hover
+            and 3 more
+
+      1 finding in 1 component
+
+      """
+  })
+}
+
+test "a Split goes or is shown whole" with scenarios {
+  paddings = [[16, 20, 20, 16], [8, 9, 10, 8]]
+  kit = grid(
+    "Large Small",
+    "Disabled Focus Hover Rest",
+    (size, state) => padding(paddings[size][state]),
+  )
+  rules = `{"Button": {"depends": {"padding": ["Size"]}, "accept": [`
+    + `{"what": "padding", "in": "Size=Large", "found": 20},`
+    + `{"what": "padding", "in": "Size=Small", "found": 9}]}}`
+  with_tool(() => {
+    outcome = run_with(kit, [padding_by_size, rules], "-r")
+    expect outcome.exit_code == 1
+    expect outcome.stderr
+      == "odd-button-out: warning: "
+        + "accepting 9 for padding in Button with Size=Small hides nothing\n"
+    expect outcome.stdout == """
+      Button: 8 variants
+        Stated to depend on Size
+          padding
+        Accepted
+          padding: 20 in Size=Large, State=Focus
+          padding: 20 in Size=Large, State=Hover
+
+        Split: padding
+          found 8 in
+            Size=Small, State=Disabled
+            Size=Small, State=Rest
+          found 9 in
+            Size=Small, State=Focus
+          found 10 in
+            Size=Small, State=Hover
+          no value is expected, since none has a majority of 4 comparable variants with Size=Small
+
+      1 finding in 1 component
+
+      """
+  })
+}
+
+test "hex covers two colors that look alike, and their lines tell them apart" with scenarios {
+  greens = [["0.4001", "0.4", "0.4"], ["0.4", "0.3999", "0.4"]]
+  kit = grid("Small Large", "Rest Hover Focus", (size, state) => {
+    `"color":{"r":0,"b":1,"g":` + greens[size][state] + "}"
+  })
+
+  rules = `{"Button": {"accept": [{"what": "color", "in": "Size=Small", "found": "#0066FF"}]}}`
+  with_tool(() => {
+    report = run_with(kit, [rules]).stdout
+    expect report.cut_text("Accepted\n").1.map(rest => rest.lines()[..5].join("\n"))
+      == [
+        `    color: #0066FF {"b":1,"g":0.4001,"r":0} in Size=Small, State=Rest`,
+        "",
+        "  Odd: color",
+        `    found #0066FF {"b":1,"g":0.3999,"r":0} in`,
+        "      Size=Large, State=Hover",
+      ].join("\n")
+  })
+}
+
+test "an acceptance applies to each component of its name, and needs to hide in just one"
+    with scenarios {
+  odd = grid(
+    "Small Large",
+    "Rest Hover Focus",
+    (size, state) => padding(8 + Int(size + state == 0)),
+  )
+  kit = "[{odd},{even_button()},{odd.replace("Button", "Tag")},{odd}]"
+  rules = `{"Button": {"accept": [{"what": "padding", "in": "Size=Small", "found": 9}]}}`
+  with_tool(() => {
+    outcome = run_with(kit, [rules])
+    expect outcome.exit_code == 1 and outcome.stderr == ""
+    expect outcome.stdout.split_text("\n\n").map(it => it.contains("Accepted"))
+      == [true, false, false, false, true, false]
+  })
+}
