@@ -1,9 +1,12 @@
 // Works out from a generated kit's plan all that its report should say, and compares the two.
+import json
+import random
 import ./export
 import ./plain
 import ./report { Report }
 import ./review { Review }
 import ./rule { Observation, Value }
+import ./rulebook { Rulebook }
 import ./sketches { Drawn, Sketch, axis_names, choices_text, export_of, plan, random_sketches }
 
 // Something that's compared among variants, such as "size of Row > Dot". `owner` is the layer that
@@ -101,10 +104,15 @@ fn disagreement(topic: Topic, group: [Observation]) -> Said? {
   Said { title: "{kind}: {topic.title}", statements: statements.sorted() }
 }
 
+fn report_on(kit: [Sketch], files: [Text] = []) -> Report {
+  var rules = Rulebook()
+  for source in files { rules.add_file(source) }
+  reviews = export.read_components(export_of(kit)).map(it => Review(it, [], rules.stated))
+  Report(reviews, shows_all: true, rules.acceptances)
+}
+
 // Reads the full report's findings back, by their indents.
-fn reported(kit: [Sketch]) -> List<Said> {
-  reviews = export.read_components(export_of(kit)).map(component => Review(component, []))
-  report = Report(reviews, shows_all: true)
+fn reported(report: Report) -> List<Said> {
   var findings = List<Said>()
   for line in report.text.cut_text("\n\n").1.map(rest => rest.lines()) else [] {
     if line.starts_with("      ") {
@@ -134,7 +142,7 @@ test "every disagreement and duplicate is reported, with just the right variants
     }
   }
 
-  found = reported(kit).filter(it => not it.title.starts_with("Missing: "))
+  found = reported(report_on(kit)).filter(it => not it.title.starts_with("Missing: "))
   expect found.map(it => Said { ..it, statements: it.statements.sorted() }).sorted()
     == expected.sorted()
 }
@@ -189,8 +197,153 @@ test "a missing variant is offered each majority's value for the layers it shoul
 ) {
   kit = random_sketches(seed)
   topics = topics_of(kit)
-  for finding in reported(kit) {
+  for finding in reported(report_on(kit)) {
     gap = finding.title.strip_prefix("Missing: ") else continue
     expect offers_in(finding).sorted() == offers_for(kit, topics, choices_in(gap)).sorted()
+  }
+}
+
+// An acceptance of `value`, as the report words it, where the choices on `axes` are like these.
+data Accept { title: Text, axes: List<Size>, like: List<Size>, value: Text }
+
+fn Accept.covers(self, topic: Topic, member: Observation) -> Bool {
+  @title == topic.title
+    and @value == text_of(member.value)
+    and @axes.all(axis => member.combination[axis] == @like[axis])
+}
+
+fn Accept.file(self) -> Text {
+  found: Text = match @value {
+    "not set" => "null"
+    "present" => "true"
+    "absent" => "false"
+    else => @value
+  }
+
+  entry = json.object().put("what", @title).put("in", choices_text(@axes, @like)).finish()
+  `{"Tag":{"accept":[{"found":` + found + "," + entry[1..] + "]}}"
+}
+
+fn random_axes(edit rng: random.Rng) -> List<Size> {
+  var axes: List<Size> = [0, 1, 2]
+  rng.shuffle(edit axes)
+  axes.truncate(rng.below(4))
+  axes
+}
+
+// `topics` have the stated axes in place of the learned ones, and `files` say all this in JSON.
+data Rules { topics: List<Topic>, stated: List<Text>, accepts: List<Accept>, files: List<Text> }
+
+fn random_rules(kit: [Sketch], seed: u32) -> Rules {
+  var rng = random.new(seed)
+  var rules = Rules { topics: topics_of(kit), stated: [], accepts: [], files: [] }
+  for edit topic in rules.topics {
+    if rng.chance(0.3) {
+      axes = random_axes(edit rng)
+      names = json.encode(axes.map(axis => axis_names[axis]))
+      rules.files.push(`{"Tag":{"depends":{` + "{json.quote(topic.title)}:{names}" + "}}}")
+      rules.stated.push(topic.title)
+      topic.axes = axes.sorted()
+    }
+
+    for member in topic.observations {
+      axes = random_axes(edit rng)
+      if axes.is_empty() or rng.chance(0.8) { continue }
+      value = text_of(member.value)
+      rules.accepts.push(Accept { title: topic.title, axes, like: member.combination, value })
+    }
+  }
+
+  rules.files.append(rules.accepts.map(it => it.file()))
+  rules
+}
+
+fn hidden_in(topic: Topic, group: [Observation], accepts: [Accept]) -> List<Observation> {
+  covered = group.filter(member => accepts.any(it => it.covers(topic, member)))
+  if plain.majority_of(group) is some(majority) {
+    return covered.filter(it => it.value != majority)
+  }
+
+  uncovered_values = Set.of(group.filter(it => not covered.has(it)).map(it => it.value))
+  if uncovered_values.size <= 1 { covered } else { [] }
+}
+
+// Strikes the hidden variants from the finding that there would be without any acceptance.
+fn shortened(topic: Topic, group: [Observation], hidden: [Observation]) -> Said? {
+  var said = try disagreement(topic, group)
+  if said.title.starts_with("Split") {
+    return if hidden.is_empty() { said } else { none }
+  }
+
+  for member in hidden {
+    for edit statement in said.statements {
+      if statement.0 != "found {text_of(member.value)} in" { continue }
+      statement.1.retain(name => name != choices_text([0, 1, 2], member.combination))
+    }
+  }
+
+  said.statements.retain(statement => not statement.1.is_empty())
+  if said.statements.size > 1 { said } else { none }
+}
+
+// The items of the opening lists whose headings begin so.
+fn listed_under(report: Report, start: Str) -> List<Text> {
+  var items = List<Text>(), is_wanted = false
+  for line in report.text.cut_text("\n\n").0.lines() {
+    if not line.starts_with("    ") {
+      is_wanted = line.starts_with("  {start}")
+    } else if is_wanted {
+      items.push(line.trim())
+    }
+  }
+
+  items
+}
+
+test "stated rules decide the groups, and acceptances hide just what they cover" (
+  kit_seed: u32,
+  rules_seed: u32,
+) {
+  kit = random_sketches(kit_seed)
+  rules = random_rules(kit, rules_seed)
+  var expected = List<Said>(), lines = List<Text>(), used = Set<Accept>()
+  for topic in rules.topics {
+    for group in plain.groups_on(topic.axes, topic.observations) {
+      hidden = hidden_in(topic, group, rules.accepts)
+      if shortened(topic, group, hidden) is some(said) { expected.push(said) }
+      for member in hidden {
+        name = choices_text([0, 1, 2], member.combination)
+        lines.push("{topic.title}: {text_of(member.value)} in {name}")
+        used.extend(rules.accepts.filter(it => it.covers(topic, member)))
+      }
+    }
+  }
+
+  report = report_on(kit, rules.files)
+  found =
+    reported(report).filter(it => it.title.starts_with("Odd") or it.title.starts_with("Split"))
+  expect found.map(it => Said { ..it, statements: it.statements.sorted() }).sorted()
+    == expected.sorted()
+  expect listed_under(report, "Stated").sorted() == rules.stated.sorted()
+  expect listed_under(report, "Accepted") == lines.sorted()
+  expect Set.of(report.used.map(it => "{it.subject} {it.variants.text}"))
+    == Set.of(used.map(it => "{it.title} {choices_text(it.axes, it.like)}"))
+}
+
+test "a missing variant's values follow the stated rules, whatever is accepted" (
+  kit_seed: u32,
+  rules_seed: u32,
+) {
+  kit = random_sketches(kit_seed)
+  rules = random_rules(kit, rules_seed)
+  findings = reported(report_on(kit, rules.files))
+  for finding in findings {
+    gap = finding.title.strip_prefix("Missing: ") else continue
+    expect offers_in(finding).sorted() == offers_for(kit, rules.topics, choices_in(gap)).sorted()
+  }
+
+  for start in ["Missing: ", "Duplicate: "] {
+    expect findings.count(it => it.title.starts_with(start))
+      == reported(report_on(kit)).count(it => it.title.starts_with(start))
   }
 }
