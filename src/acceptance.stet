@@ -1,8 +1,8 @@
 // Deliberate exceptions. They're applied to a finished review, so they can't change what's learned
 // or expected.
 import json
-import ./grid { Axis }
-import ./impossible { Declaration }
+import ./grid { Axis, are_distinct, is_on }
+import ./impossible { Declaration, rules_out }
 import ./rule { Group, Observation, Value }
 import ./selection { Selection }
 import ./stated { Topic }
@@ -14,7 +14,20 @@ pub data Acceptance { subject: Text, variants: Declaration, found: Text }
 // An acceptance, placed on one component's axes.
 pub data Exception { acceptance: Acceptance, selection: Selection }
 
+// The acceptance names this component and subject, and the variant's choices and value.
+spec fn accepts(acceptance: Acceptance, topic: Topic, axes: [Axis], member: Observation) -> Bool {
+  acceptance.subject == topic.subject
+    and rules_out(acceptance.variants, topic.component, axes, member.combination)
+    and stands_for(acceptance.found, member.value)
+}
+
 pub fn exceptions_for(acceptances: [Acceptance], topic: Topic, axes: [Axis]) -> List<Exception> {
+  claim every member: Observation {
+    if are_distinct(axes) and is_on(axes, member.combination) {
+      is_covered(member, result) == any it in acceptances { accepts(it, topic, axes, member) }
+    }
+  }
+
   acceptances.filter_map(acceptance => {
     if acceptance.subject != topic.subject { return none }
     Exception { acceptance, selection: try acceptance.variants.selection_in(topic.component, axes) }
@@ -24,6 +37,11 @@ pub fn exceptions_for(acceptances: [Acceptance], topic: Topic, axes: [Axis]) -> 
 pub fn Exception.covers(self, member: Observation) -> Bool {
   @selection.all(pick => pick.is_in(member.combination))
     and stands_for(@acceptance.found, member.value)
+}
+
+// Only hex can stand for two values of a property.
+pub proof fn value_is_exact(found: Str, text: Text) {
+  claim if stands_for(found, :json(text)) and not found.starts_with(`"#`) { text == found }
 }
 
 fn stands_for(found: Str, value: Value) -> Bool {
@@ -40,7 +58,46 @@ fn stands_for(found: Str, value: Value) -> Bool {
 // that went with it.
 pub data Verdict { is_reported: Bool, blamed: List<Observation>, hidden: List<Observation> }
 
+spec fn have_open_dispute(members: [Observation], exceptions: [Exception]) -> Bool {
+  any a in members {
+    any b in members {
+      a.value != b.value and not is_covered(a, exceptions) and not is_covered(b, exceptions)
+    }
+  }
+}
+
 pub fn Verdict.new(group: Group, exceptions: [Exception]) -> Verdict {
+  // An Odd finding loses just its covered variants, and goes if nobody is left.
+  claim if group.expected is not none {
+    result.blamed == group.blamed().filter(it => not is_covered(it, exceptions))
+      and result.hidden == group.blamed().filter(it => is_covered(it, exceptions))
+      and result.is_reported == (result.blamed.size > 0)
+  }
+
+  // A Split blames nobody, and goes just if its uncovered variants agree.
+  claim if group.expected is none {
+    result.blamed.is_empty()
+      and result.is_reported == have_open_dispute(group.members, exceptions)
+      and result.hidden
+        == group.members.filter(it => not result.is_reported and is_covered(it, exceptions))
+  }
+
+  // Whatever is accepted, nobody new is blamed, nobody else is let off, and no dispute between two
+  // other variants is lost.
+  claim every it in result.blamed { group.blamed().has(it) }
+  claim every it in group.blamed() {
+    is_covered(it, exceptions) or (result.is_reported and result.blamed.has(it))
+  }
+
+  claim if have_open_dispute(group.members, exceptions) { result.is_reported }
+
+  // With nothing accepted, each disagreement is reported in full.
+  claim if exceptions.is_empty() {
+    result.is_reported == not group.is_unanimous()
+      and result.blamed == group.blamed()
+      and result.hidden.is_empty()
+  }
+
   if group.expected is none { return judge_split(group.members, exceptions) }
 
   odd = group.blamed()

@@ -88,8 +88,17 @@ pub spec fn are_true_of(patterns: [Pattern], placed: [Placed]) -> Bool {
   }
 }
 
+pub spec fn obeys(pattern: Pattern, stated: List<Size>?) -> Bool {
+  if stated is some(axes) {
+    pattern.is_stated and pattern.rule.axes == axes
+  } else {
+    not pattern.is_stated
+  }
+}
+
 pub fn find_patterns(placed: [Placed], stated_for: fn(Subject) -> List<Size>?) -> List<Pattern> {
   claim are_true_of(result, placed)
+  claim every pattern in result { obeys(pattern, stated_for(pattern.subject)) }
 
   slots = layers.match_layers(placed)
   var patterns = List<Pattern>()
@@ -101,6 +110,7 @@ pub fn find_patterns(placed: [Placed], stated_for: fn(Subject) -> List<Size>?) -
     }
 
     invariant every done in slots[..at] { is_covered(done, patterns, slots, placed) }
+    invariant every pattern in patterns { obeys(pattern, stated_for(pattern.subject)) }
 
     patterns.append(aspects_of(slot).map(aspect => {
       stated = stated_for(Subject { layer: copy slot.path, aspect })
@@ -126,6 +136,7 @@ fn pattern_of(
   stated: List<Size>?,
 ) -> Pattern {
   claim result.subject.aspect == aspect and is_about(result, slot, slots, placed)
+  claim obeys(result, stated)
 
   observations = match aspect {
     :presence =>

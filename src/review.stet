@@ -8,7 +8,7 @@ import ./impossible { Declaration, rules_out }
 import ./kit { Component, Variant }
 import ./patterns { Pattern, Subject, are_true_of, find_patterns }
 import ./selection { Selection }
-import ./stated { Stated, Topic, stated_axes }
+import ./stated { Stated, Topic, are_as_stated, has_rule, stated_axes }
 import ./wording { subject_text }
 
 // All that was learned and found. The report is written from this alone.
@@ -68,6 +68,13 @@ pub fn Review.new(
   // The patterns are those of the variants that went in, each under the choices in its name.
   claim any placed: List<Placed> {
     is_placing(placed, result.axes, component.variants) and are_true_of(result.patterns, placed)
+  }
+
+  // A rule that's stated is used if the component has its axes, and then with just those.
+  claim every it in result.patterns {
+    topic = result.topic(it.subject)
+    it.is_stated == has_rule(stated, topic, result.axes)
+      and (not it.is_stated or are_as_stated(it.rule.axes, stated, topic, result.axes))
   }
 
   // What's missing is all that's neither drawn nor declared impossible, and nothing else.
