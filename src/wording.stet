@@ -49,6 +49,8 @@ pub fn value_text(value: Value) -> Text {
 pub fn value_text_among(value: Value, others: [Value]) -> Text {
   text = value_text(value)
   :json(exact) = value else return text
+  if text == exact { return text }  // Searching the others is slow, and only a color needs it.
+
   is_ambiguous = others.any(other => other != value and value_text(other) == text)
   if is_ambiguous { "{text} {exact}" } else { text }
 }

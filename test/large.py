@@ -1,5 +1,6 @@
 #!/usr/bin/env python3
 """Plants slips in a large kit, and checks that the built program reports those and no others.
+Then it accepts them all, and checks that only the missing variants are left.
 
 An argument sets the number of brands, each of which adds about 500 variants.
 """
@@ -47,11 +48,11 @@ def draw(choices):
     }
 
 
-def report_on(variants):
+def report_on(variants, *options):
     with open("kit.json", "w") as file:
         json.dump({"type": "COMPONENT_SET", "name": "Button", "children": variants}, file)
     command = [os.environ["PROGRAM"], "kit.json", "--impossible", "impossible.json", "--all"]
-    run = subprocess.run(command, capture_output=True, text=True, timeout=120)
+    run = subprocess.run([*command, *options], capture_output=True, text=True, timeout=120)
     assert (run.returncode, run.stderr) == (1, ""), run.stderr
     return run.stdout
 
@@ -80,6 +81,16 @@ SLIPS = {
     "layer Label": lambda it: it["children"].remove(label(it)),
 }
 
+FOUND = {
+    "paddingLeft": lambda it: it["paddingLeft"],
+    "itemSpacing": lambda it: None,
+    "opacity": lambda it: 0.5,
+    "fills[0].color": lambda it: it["fills"][0]["color"],
+    "style.fontSize of Label": lambda it: 13,
+    "name of layer Label": lambda it: "Text",
+    "layer Label": lambda it: False,
+}
+
 random.seed(1)
 with open("impossible.json", "w") as file:
     json.dump({"Button": ["Kind=Link, State=Loading"]}, file)
@@ -89,12 +100,30 @@ random.shuffle(variants)
 
 expected = {f"Missing: {variants.pop()['name']}": set() for _ in range(3)}
 victims = iter(variants)
+acceptances = []
 for subject, spoil in SLIPS.items():
+    found = FOUND[subject]
     for variant in itertools.islice(victims, 3):
         spoil(variant)
         expected.setdefault(f"Odd: {subject}", set()).add(variant["name"])
+        acceptances.append({"what": subject, "in": variant["name"], "found": found(variant)})
 
 report = report_on(variants)
 assert blame_in(report) == expected, (blame_in(report), expected)
 random.shuffle(variants)
 assert report_on(variants) == report, "the order of the variants changed the report"
+
+# Each label gets a font of its own, so there's an acceptance for nearly every variant.
+for variant in variants:
+    for layer in variant["children"]:
+        if layer["type"] == "TEXT":
+            layer["style"]["fontFamily"] = variant["name"]
+            subject = "style.fontFamily of Label"
+            acceptances.append({"what": subject, "in": variant["name"], "found": variant["name"]})
+depends = {"paddingLeft": ["Size"], "style.fontFamily of Label": ["Size"]}
+with open("rules.json", "w") as file:
+    json.dump({"Button": {"depends": depends, "accept": acceptances}}, file)
+report = report_on(variants, "--rules", "rules.json")
+assert set(blame_in(report)) == {title for title in expected if title.startswith("Missing")}
+accepted = report.split("\n\n")[0].split("  Accepted\n")[1].splitlines()
+assert len(accepted) == len(acceptances) and accepted == sorted(accepted)
