@@ -62,6 +62,42 @@ may turn every kind gray. Variants that make the same choices on those axes are 
 an inference: a slip that was copied consistently can look like a rule, and a deliberate one-off
 looks like a slip. So the report begins with what was learned.
 
+## Correcting it
+A `--rules` (or `-r`) file states what governs a subject, and accepts deliberate exceptions. A
+*subject* is written as in a finding's title, such as `padding`, `color of Label`, `layer Icon` or
+`name of layer Ring`. This is examples/rules.json:
+
+    {"Button": {
+      "depends": {"padding": ["Size"]},
+      "accept": [{"what": "padding", "in": "Size=Medium, State=Hover", "found": 14}]}}
+
+With it, the odd padding above is no longer a finding:
+
+    tmp/main examples/button.json --impossible examples/impossible.json --rules examples/rules.json
+
+    Button: 15 variants
+      Stated to depend on Size
+        padding
+      Depends on Theme
+        color of Label
+      The same throughout
+        layer Label
+      Accepted
+        padding: 14 in Size=Medium, State=Hover, Theme=Light
+
+- **`depends`** gives a subject's axes in any order, and nothing is learned or added. `[]` means that
+  it's the same throughout. The rule is ignored for a component that lacks the subject or an axis.
+- **`accept`** covers each variant that has the choices in `in` and exactly the value in `found`. That's
+  JSON as in the export, with `null` for not set, and `true` or `false` for whether a layer is there. A
+  color may be given in the report's hex, as in `"#0066FF"`, which covers any color that's shown so.
+- A covered variant is left out of an Odd finding, and a Split goes if its uncovered variants agree.
+  It still counts in learning and in every majority. Other kinds of finding can't be accepted. A kit
+  with no finding left exits with 0.
+
+Either member may be left out, and the option may be repeated. A rule that applies nowhere, or an
+acceptance that hides nothing, gets a warning on standard error. A file of another shape is refused
+with exit 2, and so are two different sets of axes for one subject of one component.
+
 ## What's proved, and what's tested
 The proofs begin once the files have been read, and end before the findings are put into words. They
 hold whenever the check finishes. That it finishes, and doesn't crash, is only tested.
@@ -72,8 +108,11 @@ hold whenever the check finishes. That it finishes, and doesn't crash, is only t
 | The missing combinations are exactly those that no variant's name gives and no declaration for that component rules out. | Reading the declarations, and wording a block of combinations. |
 | Each layer of each placed variant is matched exactly once, never with another of the same variant, and only with layers whose parents match. | Whether it's matched with the *right* layers, and the path that it's shown under. |
 | Each matched layer's presence, name and properties are all compared, and each value is credited to the variant that has it. | Reading the layers and their values from the export. |
-| Comparable variants are just those that make the same choices on a property's axes. A name has no axes. | Learning the right axes. |
-| A value is expected when, and only when, more than half of the comparable variants have exactly that value. Its siblings have it. The variants that differ from it are blamed, and no others. Without a majority nobody is. | Putting each disagreement in the report. |
+| Comparable variants are just those that make the same choices on a property's axes. A name has no axes, unless they're stated. | Learning the right axes. |
+| A stated rule is used whenever the component has its subject and its axes, and then with just those axes. | Reading the rules files, wording a subject's title, and the warnings. |
+| A value is expected when, and only when, more than half of the comparable variants have exactly that value. Its siblings have it. The variants that differ from it are blamed, and no others, before any are accepted. Without a majority nobody is. | Putting each disagreement in the report. |
+| An acceptance covers just the variants that have its component, subject and choices, and a value that it stands for. Unless it's in hex, it stands for no property value but its own. | Which values hex, null, true, false and a layer's name stand for. |
+| An Odd finding loses just its covered variants, and a Split goes just if its uncovered variants agree. Nobody new is blamed, and nobody else is let off. With nothing accepted, nothing is hidden. | Applying the right acceptances to each finding, and the Accepted list. |
 | Each value that's kept for missing variants has such a majority, and its siblings are just those that have it. | Choosing which of those apply to a missing variant. |
 | Reordering the variants changes nothing that's learned or found, even among ties and duplicates. | Reading the export. |
 
@@ -84,9 +123,11 @@ The tests compare with slow, plain versions of the rules, on generated input:
   which layer is which. Where it isn't, as when a layer is both moved and renamed, the tests check
   only that two names aren't matched if they appear together or are of different kinds, and that
   a layer that's never renamed isn't split in two.
+- So does the report under generated rules files, along with what it lists as stated and accepted.
 
 Learning is also tested on kits that were made from a known rule, and never to blame most of the
 variants with one choice, unless that's one or two.
 
-Scripts run the built program on a kit of 1,101 variants with planted slips, and on kits with up to
-30,000 different layer names. It hasn't been tried on a file that Figma itself exported.
+Scripts run the built program on a kit of 1,101 variants with planted slips, with and without
+over 1,100 acceptances, and on kits with up to 30,000 different layer names. It hasn't been tried on a
+file that Figma itself exported.

@@ -169,3 +169,26 @@ test "the README's example has one finding of each main kind" with scenarios {
     ]
   })
 }
+
+const example_rules: [u8] = embed "../examples/rules.json"
+
+test "the README's rules state the padding's axis, and accept its exception" with scenarios {
+  with_tool(() => {
+    write_file("button.json", example_kit)
+    write_file("impossible.json", example_declarations)
+    write_file("rules.json", example_rules)
+    outcome = run_command("button.json --impossible impossible.json --rules rules.json")
+    expect outcome.stderr == "" and outcome.stdout.ends_with("\n2 findings in 1 component\n")
+    expect outcome.stdout.cut_text("\n\n").0 == """
+      Button: 15 variants
+        Stated to depend on Size
+          padding
+        Depends on Theme
+          color of Label
+        The same throughout
+          layer Label
+        Accepted
+          padding: 14 in Size=Medium, State=Hover, Theme=Light
+      """
+  })
+}

@@ -1,0 +1,3 @@
+{"Button": {
+  "depends": {"padding": ["Size"]},
+  "accept": [{"what": "padding", "in": "Size=Medium, State=Hover", "found": 14}]}}
