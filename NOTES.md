@@ -1,7 +1,13 @@
 # Notes
 
 ## Open questions
-None.
+1. Should numbers that are within the tolerance pool their votes? The ticket says that they "count as
+   the same", but rule 1 and SPEC.md ask for a majority that shares a value exactly, and they were
+   kept. So 11.999, 12, 12.001 and 20 are a Split that shows all four, and not an Odd that blames 20.
+2. Should learning ignore noise? The ticket says that the tolerance doesn't change which axes are
+   learned, so it doesn't. But where most variants have noise of their own, the property may be learned
+   to depend on every axis. Then nothing is compared, and a slip is missed, as it is without the
+   option. Stating the property's axes finds it.
 
 ## Rules that must always hold
 1. I'm only told to expect a value that more than half of the comparable variants share exactly.
@@ -13,13 +19,16 @@ None.
    is blamed, or what's expected of them.
 7. Where I state axes, just those are used, and an expected value still needs a strict majority.
 8. Without `--rules`, nothing is stated or accepted, and the report says nothing of either.
+9. A number that's more than the tolerance from the expected value is always reported, unless I
+   accepted it.
+10. Without `--tolerance`, or with 0, numbers are the same only if they're exactly equal.
 
 ## Other rules
 Values
 - The kit is JSON in the shape of Figma's file export. Known limit: no real export has been tried.
 - A variant counts among its own comparable variants. So two against one is a majority, but one
   against one and two against two aren't.
-- Numbers are compared by exact value, with no tolerance: 8 is 8.0, but not 8.0001 or "8".
+- Numbers are compared by exact value, unless there's a tolerance: 8 is 8.0, but not 8.0001 or "8".
 - A property that's left out, null, `[]` or `{}` is "not set", which counts as a value.
 - Objects and lists of objects are compared part by part, as in `fills[0].color`. An `{r, g, b}` color
   and any other list are compared whole.
@@ -109,3 +118,20 @@ Acceptances
 - "Accepted" has a line for each variant that was hidden, and for each copy of a duplicate, with the value
   as its finding would show it. The lines are sorted as text. Findings that went aren't counted.
 - Missing, Duplicate and Misnamed findings can't be accepted.
+
+Tolerance
+- A plain decimal is digits, with at most one point that has digits on both sides. So `.5`, `5.`, `+1`,
+  `-0` and `1e-3` are refused. Neither it nor a number in the kit is rounded, however long it is.
+- It applies to each part that's compared by itself and is a number, such as `style.fontSize` or
+  `effects[0].radius`.
+- It only decides who is blamed, and whether a Split is reported. Matching layers, learning, majorities
+  and the values for a missing variant go by exact values.
+- A variant with noise isn't blamed, and isn't cited as a sibling either, though it counts among the
+  comparable variants. Two on opposite sides of the expected value pass even if they're further apart.
+- With no majority, every two of the numbers have to be within the tolerance. Otherwise the Split is
+  shown whole, noise and all. So at 0.01, the numbers 4, 4.01 and 4.02 are a Split.
+- An acceptance still covers exactly its value, so 20 doesn't cover 20.001. One that covers only noise
+  hides nothing, and gets the warning.
+- A Split goes if its uncovered variants are all within the tolerance of one another. A covered number
+  that's within it of each of them, and equal to none, is noise and gets no line under "Accepted". But
+  if the covered numbers that are so close are too far from one another, they all get lines.
