@@ -1,11 +1,12 @@
-// Deliberate exceptions. They're applied to a finished review, so they can't change what's learned
-// or expected.
+// Deliberate exceptions and rounding noise. They're let off once a review is finished, so that
+// can't change what's learned or expected.
 import json
 import ./grid { Axis, are_distinct, is_on }
 import ./impossible { Declaration, rules_out }
 import ./rule { Group, Observation, Value }
 import ./selection { Selection }
 import ./stated { Topic }
+import ./tolerance { Tolerance }
 import ./wording { hex_color }
 
 // `variants` names the component and the choices. `found` is normalized JSON.
@@ -58,59 +59,73 @@ fn stands_for(found: Str, value: Value) -> Bool {
 // that went with it.
 pub data Verdict { is_reported: Bool, blamed: List<Observation>, hidden: List<Observation> }
 
-spec fn have_open_dispute(members: [Observation], exceptions: [Exception]) -> Bool {
+spec fn have_open_dispute(
+  members: [Observation],
+  exceptions: [Exception],
+  tolerance: Tolerance,
+) -> Bool {
   any a in members {
     any b in members {
-      a.value != b.value and not is_covered(a, exceptions) and not is_covered(b, exceptions)
+      not tolerance.equates(a.value, b.value)
+        and not is_covered(a, exceptions)
+        and not is_covered(b, exceptions)
     }
   }
 }
 
-pub fn Verdict.new(group: Group, exceptions: [Exception]) -> Verdict {
-  // An Odd finding loses just its covered variants, and goes if nobody is left.
-  claim if group.expected is not none {
-    result.blamed == group.blamed().filter(it => not is_covered(it, exceptions))
-      and result.hidden == group.blamed().filter(it => is_covered(it, exceptions))
+pub fn Verdict.new(group: Group, exceptions: [Exception], tolerance: Tolerance) -> Verdict {
+  // An Odd finding loses just its noise and its covered variants, and goes if nobody is left.
+  claim if group.expected is some(expected) {
+    off = group.blamed().filter(it => not tolerance.equates(it.value, expected))
+    result.blamed == off.filter(it => not is_covered(it, exceptions))
+      and result.hidden == off.filter(it => is_covered(it, exceptions))
       and result.is_reported == (result.blamed.size > 0)
   }
 
-  // A Split blames nobody, and goes just if its uncovered variants agree.
+  // A Split blames nobody, and goes just if its uncovered variants agree. If they all agree, there
+  // was none to hide.
   claim if group.expected is none {
+    is_hidden = not result.is_reported and have_open_dispute(group.members, [], tolerance)
     result.blamed.is_empty()
-      and result.is_reported == have_open_dispute(group.members, exceptions)
-      and result.hidden
-        == group.members.filter(it => not result.is_reported and is_covered(it, exceptions))
+      and result.is_reported == have_open_dispute(group.members, exceptions, tolerance)
+      and result.hidden == group.members.filter(it => is_hidden and is_covered(it, exceptions))
   }
 
-  // Whatever is accepted, nobody new is blamed, nobody else is let off, and no dispute between two
-  // other variants is lost.
+  // Whatever is accepted, nobody new is blamed, and nobody else is let off but for noise.
   claim every it in result.blamed { group.blamed().has(it) }
-  claim every it in group.blamed() {
-    is_covered(it, exceptions) or (result.is_reported and result.blamed.has(it))
+  claim if group.expected is some(expected) {
+    every it in group.members {
+      tolerance.equates(it.value, expected)
+        or is_covered(it, exceptions)
+        or (result.is_reported and result.blamed.has(it))
+    }
   }
 
-  claim if have_open_dispute(group.members, exceptions) { result.is_reported }
-
-  // With nothing accepted, each disagreement is reported in full.
-  claim if exceptions.is_empty() {
-    result.is_reported == not group.is_unanimous()
-      and result.blamed == group.blamed()
-      and result.hidden.is_empty()
+  // No dispute between two other variants is lost, unless both are close to the expected value.
+  claim if tolerance.is_exact() and have_open_dispute(group.members, exceptions, tolerance) {
+    result.is_reported
   }
 
-  if group.expected is none { return judge_split(group.members, exceptions) }
+  // With nothing accepted and no tolerance, each disagreement is reported in full.
+  claim if exceptions.is_empty() { result.hidden.is_empty() }
+  claim if exceptions.is_empty() and tolerance.is_exact() {
+    result.is_reported == not group.is_unanimous() and result.blamed == group.blamed()
+  }
 
-  odd = group.blamed()
+  expected = group.expected else return judge_split(group.members, exceptions, tolerance)
+
+  odd = group.blamed().filter(it => not tolerance.equates(it.value, expected))
   blamed = odd.filter(it => not is_covered(it, exceptions))
   hidden = odd.filter(it => is_covered(it, exceptions))
   Verdict { is_reported: not blamed.is_empty(), blamed, hidden }
 }
 
 // A Split is shown whole or not at all.
-fn judge_split(members: [Observation], exceptions: [Exception]) -> Verdict {
+fn judge_split(members: [Observation], exceptions: [Exception], tolerance: Tolerance) -> Verdict {
   rest = members.filter(it => not is_covered(it, exceptions))
-  if rest.any(it => it.value != rest[0].value) {
-    return Verdict { is_reported: true, blamed: [], hidden: [] }
+  if not agree(rest, tolerance) { return Verdict { is_reported: true, blamed: [], hidden: [] } }
+  if agree(members, tolerance) {
+    return Verdict { is_reported: false, blamed: [], hidden: [] }
   }
 
   Verdict {
@@ -118,6 +133,10 @@ fn judge_split(members: [Observation], exceptions: [Exception]) -> Verdict {
     blamed: [],
     hidden: members.filter(it => is_covered(it, exceptions)),
   }
+}
+
+fn agree(members: [Observation], tolerance: Tolerance) -> Bool {
+  tolerance.equates_all(members.map(it => it.value))
 }
 
 fn is_covered(member: Observation, exceptions: [Exception]) -> Bool {

@@ -7,6 +7,7 @@ import ./patterns { Subject }
 import ./review { Review }
 import ./rule { Group, Observation }
 import ./selection { Pick }
+import ./tolerance { Tolerance }
 import ./wording {
   combination_text, list_text, selection_text, subject_text, value_text, value_text_among,
 }
@@ -22,7 +23,12 @@ pub data Finding { title: Text, parts: List<Part>, details: List<Part> = [] }
 pub data Part { heading: Text, items: List<Text> = [] }
 
 // Findings are passed on one at a time, since each may name most of the variants.
-pub fn each_finding(review: Review, acceptances: [Acceptance], found: fn(Finding)) {
+pub fn each_finding(
+  review: Review,
+  acceptances: [Acceptance],
+  tolerance: Tolerance,
+  found: fn(Finding),
+) {
   if not review.misnamed.is_empty() { found(misnamed(review)) }
   for duplicate in review.duplicates {
     found(Finding {
@@ -35,7 +41,7 @@ pub fn each_finding(review: Review, acceptances: [Acceptance], found: fn(Finding
     exceptions = exceptions_for(acceptances, review.topic(pattern.subject), review.axes)
     for group in pattern.rule.groups {
       if group.is_unanimous() { continue }
-      verdict = Verdict(group, exceptions)
+      verdict = Verdict(group, exceptions, tolerance)
       if verdict.is_reported {
         found(disagreement(review.axes, pattern.subject, group, verdict.blamed))
       }
@@ -51,14 +57,14 @@ pub fn each_finding(review: Review, acceptances: [Acceptance], found: fn(Finding
 // `lines` has one for each variant that was hidden, and `used` has the acceptances that hid them.
 pub data Accepted { lines: List<Text>, used: Set<Acceptance> }
 
-pub fn Accepted.new(review: Review, acceptances: [Acceptance]) -> Accepted {
+pub fn Accepted.new(review: Review, acceptances: [Acceptance], tolerance: Tolerance) -> Accepted {
   var lines = List<Text>(), used = Set<Acceptance>()
   for pattern in review.patterns {
     topic = review.topic(pattern.subject)
     exceptions = exceptions_for(acceptances, topic, review.axes)
     if exceptions.is_empty() { continue }
     for group in pattern.rule.groups {
-      hidden = Verdict(group, exceptions).hidden
+      hidden = Verdict(group, exceptions, tolerance).hidden
       if hidden.is_empty() { continue }
       lines.append(accepted_lines(review.axes, topic.subject, hidden, values_in(group)))
       for it in exceptions {

@@ -29,6 +29,7 @@ fn findings_of(variants: [Variant], declarations: [Declaration]) -> List<Finding
   each_finding(
     Review(Component { name: "Tag", variants }, declarations),
     [],
+    Tolerance.exact(),
     it => findings.push(it),
   )
   findings

@@ -11,17 +11,23 @@ import ./report { Report }
 import ./review { Review }
 import ./rulebook { Conflict, Rulebook }
 import ./stated { Stated, Topic }
+import ./tolerance { Tolerance }
 
 // Finds the variants in an interface kit that are missing or break the pattern.
 data Options {
-  kit: cli.FileOrDash,         // the kit's JSON export, or - for standard input
-  impossible: List<cli.File>,  // a JSON file of the combinations that can't exist
-  rules: List<cli.File>,       // a JSON file of stated rules and accepted exceptions
-  all: Bool,                   // show every item of a long list
+  kit: cli.FileOrDash,                       // the kit's JSON export, or - for standard input
+  impossible: List<cli.File>,                // a JSON file of the combinations that can't exist
+  rules: List<cli.File>,                     // a JSON file of stated rules and accepted exceptions
+  tolerance: Tolerance = Tolerance.exact(),  // let numbers differ by up to N
+  all: Bool,                                 // show every item of a long list
 }
 
 Options is cli.Cli {
-  kit as "KIT", impossible as "-i --impossible FILE", rules as "-r --rules FILE", all as "-a --all"
+  kit as "KIT",
+  impossible as "-i --impossible FILE",
+  rules as "-r --rules FILE",
+  tolerance as "-t --tolerance N",
+  all as "-a --all"
 }
 
 // A file couldn't be read, or the report couldn't be written.
@@ -102,7 +108,7 @@ fn run(options: Options) -> u8 {
   for declaration in declarations { warn_if_unused(declaration, reviews) }
   warn_of_unused_rules(rules.stated, reviews)
 
-  report = Report(reviews, options.all, rules.acceptances)
+  report = Report(reviews, options.all, rules.acceptances, options.tolerance)
   warn_of_unused_acceptances(rules.acceptances, report)
   io.write_stdout(report.text) catch e { fail Failure { message: "the report is incomplete: {e}" } }
   if report.finding_count == 0 { 0 } else { 1 }

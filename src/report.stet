@@ -3,6 +3,7 @@ import printf
 import ./acceptance { Acceptance }
 import ./findings { Accepted, Part, each_finding, variant_count }
 import ./review { Review }
+import ./tolerance { Tolerance }
 import ./wording { list_text, subject_text }
 
 // How many items of a list are shown, unless the reader asks for them all.
@@ -15,18 +16,23 @@ pub type Report {
   pub readonly used: Set<Acceptance> = Set(),  // the acceptances that hid something
 }
 
-pub fn Report.new(reviews: [Review], shows_all: Bool, acceptances: [Acceptance] = []) -> Report {
+pub fn Report.new(
+  reviews: [Review],
+  shows_all: Bool,
+  acceptances: [Acceptance] = [],
+  tolerance: Tolerance = Tolerance.exact(),
+) -> Report {
   var report = Report { shows_all }
-  for review in reviews { report.add_review(review, acceptances) }
+  for review in reviews { report.add_review(review, acceptances, tolerance) }
   count = report.finding_count.with_noun("finding", "findings")
   report.add_line("{count} in {reviews.size.with_noun("component", "components")}")
   report
 }
 
-fn Report.add_review(edit self, review: Review, acceptances: [Acceptance]) {
+fn Report.add_review(edit self, review: Review, acceptances: [Acceptance], tolerance: Tolerance) {
   @add_line("{review.component}: {variant_count(review.drawn.size + review.misnamed.size)}")
   for part in rule_parts(review) { @add_part("  ", part) }
-  accepted = Accepted(review, acceptances)
+  accepted = Accepted(review, acceptances, tolerance)
   @used.add_all(accepted.used)
   if not accepted.lines.is_empty() {
     @add_part("  ", Part { heading: "Accepted", items: accepted.lines })
@@ -34,7 +40,7 @@ fn Report.add_review(edit self, review: Review, acceptances: [Acceptance]) {
 
   @add_line("")
 
-  each_finding(review, acceptances, finding => {
+  each_finding(review, acceptances, tolerance, finding => {
     @finding_count += 1
     @add_line("  {finding.title}")
     for part in finding.parts { @add_part("    ", part) }

@@ -5,11 +5,11 @@ import ./rule { Value }
 // `margin` is the most that two numbers may differ by. With none, every value is compared exactly.
 pub type Tolerance { written: Text, margin: Number? }
 
-Tolerance is Shown {
+pub Tolerance is Shown {
   fn text(self) -> Text { @written }
 }
 
-Tolerance is FromText {
+pub Tolerance is FromText {
   misfit = "must be a plain decimal that isn't negative, such as 0.01"
 
   fn read(text: Str) -> Tolerance? {
@@ -23,6 +23,8 @@ Tolerance is FromText {
 fn are_digits(text: Str) -> Bool { not text.is_empty() and text.bytes.all(it => it.is_digit()) }
 
 pub fn Tolerance.exact() -> Tolerance { Tolerance { written: "0", margin: none } }
+
+pub spec fn Tolerance.is_exact(self) -> Bool { @margin is none }
 
 pub fn Tolerance.equates(self, a: Value, b: Value) -> Bool {
   if a == b { return true }
