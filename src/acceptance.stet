@@ -73,6 +73,31 @@ spec fn have_open_dispute(
   }
 }
 
+spec fn is_near_rest(
+  value: Value,
+  members: [Observation],
+  exceptions: [Exception],
+  tolerance: Tolerance,
+) -> Bool {
+  every it in members {
+    is_covered(it, exceptions) or tolerance.equates(value, it.value)
+  }
+}
+
+// The value is the same as each uncovered variant's but equal to none, and all that are so near
+// agree.
+spec fn is_noise(
+  value: Value,
+  members: [Observation],
+  exceptions: [Exception],
+  tolerance: Tolerance,
+) -> Bool {
+  near = members.filter(it => is_near_rest(it.value, members, exceptions, tolerance))
+  is_near_rest(value, members, exceptions, tolerance)
+    and (every it in members { is_covered(it, exceptions) or it.value != value })
+    and not have_open_dispute(near, [], tolerance)
+}
+
 pub fn Verdict.new(group: Group, exceptions: [Exception], tolerance: Tolerance) -> Verdict {
   // An Odd finding loses just its noise and its covered variants, and goes if nobody is left.
   claim if group.expected is some(expected) {
@@ -88,7 +113,20 @@ pub fn Verdict.new(group: Group, exceptions: [Exception], tolerance: Tolerance) 
     is_hidden = not result.is_reported and have_open_dispute(group.members, [], tolerance)
     result.blamed.is_empty()
       and result.is_reported == have_open_dispute(group.members, exceptions, tolerance)
-      and result.hidden == group.members.filter(it => is_hidden and is_covered(it, exceptions))
+      and result.hidden == group.members.filter(it => {
+        is_hidden
+          and is_covered(it, exceptions)
+          and not is_noise(it.value, group.members, exceptions, tolerance)
+      })
+  }
+
+  // A Split never goes in silence: the variants that aren't listed as accepted agree.
+  claim if group.expected is none and not result.is_reported {
+    every a in group.members {
+      every b in group.members {
+        result.hidden.has(a) or result.hidden.has(b) or tolerance.equates(a.value, b.value)
+      }
+    }
   }
 
   // Whatever is accepted, nobody new is blamed, and nobody else is let off but for noise.
@@ -128,11 +166,16 @@ fn judge_split(members: [Observation], exceptions: [Exception], tolerance: Toler
     return Verdict { is_reported: false, blamed: [], hidden: [] }
   }
 
-  Verdict {
-    is_reported: false,
-    blamed: [],
-    hidden: members.filter(it => is_covered(it, exceptions)),
-  }
+  noise = noise_around(rest.map(it => it.value), members.map(it => it.value), tolerance)
+  hidden = members.filter(it => is_covered(it, exceptions) and not noise.has(it.value))
+  Verdict { is_reported: false, blamed: [], hidden }
+}
+
+// Finds the other values that could join the uncovered ones without bringing the Split back.
+fn noise_around(uncovered: [Value], values: [Value], tolerance: Tolerance) -> Set<Value> {
+  ends = tolerance.extremes(uncovered)
+  near = values.filter(value => ends.all(end => tolerance.equates(value, end)))
+  if tolerance.equates_all(near) { Set.of(near).difference(Set.of(uncovered)) } else { Set() }
 }
 
 fn agree(members: [Observation], tolerance: Tolerance) -> Bool {

@@ -220,3 +220,24 @@ test "a Split goes if its uncovered variants differ only by noise" with scenario
       == "  Accepted\n    padding: 20 in State=C\n\n0 findings in 1 component\n"
   })
 }
+
+test "noise gets no line when a Split goes, even if it's covered" with scenarios {
+  with_tool(() => {
+    outcome = compare_all("12 11.999 12.001 20", accepted: "11.999 20")
+    expect outcome.stdout == "  Accepted\n    padding: 20 in State=D\n\n0 findings in 1 component\n"
+    expect outcome.stderr.contains("11.999 for padding in Button with State=B hides nothing")
+  })
+}
+
+test "covered numbers that would be a Split by themselves aren't noise" with scenarios {
+  with_tool(() => {
+    expect compare_all("12 11.992 12.008", accepted: "11.992 12.008").stdout == """
+        Accepted
+          padding: 11.992 in State=B
+          padding: 12.008 in State=C
+
+      0 findings in 1 component
+
+      """
+  })
+}
