@@ -8,6 +8,7 @@ import ./review { Review }
 import ./rule { Observation, Value }
 import ./rulebook { Rulebook }
 import ./sketches { Drawn, Sketch, axis_names, choices_text, export_of, plan, random_sketches }
+import ./tolerance { Tolerance }
 
 // Something that's compared among variants, such as "size of Row > Dot". `owner` is the layer that
 // a variant needs to have a say.
@@ -84,11 +85,28 @@ data Said { title: Text, statements: List<(Text, List<Text>)> }
 
 Said is Ordered
 
-fn disagreement(topic: Topic, group: [Observation]) -> Said? {
-  values = Set.of(group.map(it => it.value)).keys()
-  if values.size == 1 { return none }
+// The sizes are whole numbers, so the margin is one too.
+fn are_same(a: Value, b: Value, margin: Int) -> Bool {
+  if (text_of(a).to_int(), text_of(b).to_int()) is (some(x), some(y)) {
+    (x - y).abs() <= margin
+  } else {
+    a == b
+  }
+}
 
+fn all_agree(members: [Observation], margin: Int) -> Bool {
+  members.all(a => members.all(b => are_same(a.value, b.value, margin)))
+}
+
+fn disagreement(topic: Topic, group: [Observation], margin: Int = 0) -> Said? {
   majority = plain.majority_of(group)
+  var values = Set.of(group.map(it => it.value)).keys()
+  if majority is some(expected) {
+    values.retain(value => value == expected or not are_same(value, expected, margin))
+  }
+
+  if values.size == 1 or all_agree(group, margin) { return none }
+
   whole = comparable_text(topic, group)
   var statements = values.map(value => {
     holders = holders_of(value, group)
@@ -104,11 +122,12 @@ fn disagreement(topic: Topic, group: [Observation]) -> Said? {
   Said { title: "{kind}: {topic.title}", statements: statements.sorted() }
 }
 
-fn report_on(kit: [Sketch], files: [Text] = []) -> Report {
+fn report_on(kit: [Sketch], files: [Text] = [], margin: Int = 0) -> Report {
   var rules = Rulebook()
   for source in files { rules.add_file(source) }
   reviews = export.read_components(export_of(kit)).map(it => Review(it, [], rules.stated))
-  Report(reviews, shows_all: true, rules.acceptances)
+  tolerance = Tolerance.read("{margin}") else panic("the margin is a plain decimal")
+  Report(reviews, shows_all: true, rules.acceptances, tolerance)
 }
 
 // Reads the full report's findings back, by their indents.
@@ -258,19 +277,30 @@ fn random_rules(kit: [Sketch], seed: u32) -> Rules {
   rules
 }
 
-fn hidden_in(topic: Topic, group: [Observation], accepts: [Accept]) -> List<Observation> {
+fn hidden_in(
+  topic: Topic,
+  group: [Observation],
+  accepts: [Accept],
+  margin: Int,
+) -> List<Observation> {
   covered = group.filter(member => accepts.any(it => it.covers(topic, member)))
   if plain.majority_of(group) is some(majority) {
-    return covered.filter(it => it.value != majority)
+    return covered.filter(it => not are_same(it.value, majority, margin))
   }
 
-  uncovered_values = Set.of(group.filter(it => not covered.has(it)).map(it => it.value))
-  if uncovered_values.size <= 1 { covered } else { [] }
+  uncovered = group.filter(it => not covered.has(it))
+  if all_agree(group, margin) or not all_agree(uncovered, margin) { return [] }
+
+  noise = covered.filter(member => {
+    uncovered.all(it => it.value != member.value and are_same(it.value, member.value, margin))
+  })
+
+  if all_agree(noise, margin) { covered.filter(it => not noise.has(it)) } else { covered }
 }
 
 // Strikes the hidden variants from the finding that there would be without any acceptance.
-fn shortened(topic: Topic, group: [Observation], hidden: [Observation]) -> Said? {
-  var said = try disagreement(topic, group)
+fn shortened(topic: Topic, group: [Observation], hidden: [Observation], margin: Int) -> Said? {
+  var said = try disagreement(topic, group, margin)
   if said.title.starts_with("Split") {
     return if hidden.is_empty() { said } else { none }
   }
@@ -300,17 +330,14 @@ fn listed_under(report: Report, start: Str) -> List<Text> {
   items
 }
 
-test "stated rules decide the groups, and acceptances hide just what they cover" (
-  kit_seed: u32,
-  rules_seed: u32,
-) {
+fn expect_as_modeled(kit_seed: u32, rules_seed: u32, margin: Int) {
   kit = random_sketches(kit_seed)
   rules = random_rules(kit, rules_seed)
   var expected = List<Said>(), lines = List<Text>(), used = Set<Accept>()
   for topic in rules.topics {
     for group in plain.groups_on(topic.axes, topic.observations) {
-      hidden = hidden_in(topic, group, rules.accepts)
-      if shortened(topic, group, hidden) is some(said) { expected.push(said) }
+      hidden = hidden_in(topic, group, rules.accepts, margin)
+      if shortened(topic, group, hidden, margin) is some(said) { expected.push(said) }
       for member in hidden {
         name = choices_text([0, 1, 2], member.combination)
         lines.push("{topic.title}: {text_of(member.value)} in {name}")
@@ -319,7 +346,7 @@ test "stated rules decide the groups, and acceptances hide just what they cover"
     }
   }
 
-  report = report_on(kit, rules.files)
+  report = report_on(kit, rules.files, margin)
   found =
     reported(report).filter(it => it.title.starts_with("Odd") or it.title.starts_with("Split"))
   expect found.map(it => Said { ..it, statements: it.statements.sorted() }).sorted()
@@ -328,6 +355,31 @@ test "stated rules decide the groups, and acceptances hide just what they cover"
   expect listed_under(report, "Accepted") == lines.sorted()
   expect Set.of(report.used.map(it => "{it.subject} {it.variants.text}"))
     == Set.of(used.map(it => "{it.title} {choices_text(it.axes, it.like)}"))
+}
+
+test "stated rules decide the groups, and acceptances hide just what they cover" (
+  kit_seed: u32,
+  rules_seed: u32,
+) {
+  expect_as_modeled(kit_seed, rules_seed, margin: 0)
+}
+
+test "a tolerance lets off just the noise, on learned and stated axes" (
+  kit_seed: u32,
+  rules_seed: u32,
+  is_wide: Bool,
+) {
+  expect_as_modeled(kit_seed, rules_seed, margin: if is_wide { 2 } else { 1 })
+}
+
+test "a tolerance changes nothing that's learned, missing or duplicated" (seed: u32) {
+  kit = random_sketches(seed)
+  (exact, tolerant) = (report_on(kit), report_on(kit, margin: 1))
+  expect tolerant.text.cut_text("\n\n").0 == exact.text.cut_text("\n\n").0
+  for start in ["Missing: ", "Duplicate: "] {
+    expect reported(tolerant).filter(it => it.title.starts_with(start))
+      == reported(exact).filter(it => it.title.starts_with(start))
+  }
 }
 
 test "a missing variant's values follow the stated rules, whatever is accepted" (
