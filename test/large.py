@@ -1,6 +1,7 @@
 #!/usr/bin/env python3
 """Plants slips in a large kit, and checks that the built program reports those and no others.
-Then it accepts them all, and checks that only the missing variants are left.
+Then it accepts them all, and checks that only the missing variants are left. Last, it adds rounding
+noise, and checks that a tolerance lets just that pass.
 
 An argument sets the number of brands, each of which adds about 500 variants.
 """
@@ -127,3 +128,24 @@ report = report_on(variants, "--rules", "rules.json")
 assert set(blame_in(report)) == {title for title in expected if title.startswith("Missing")}
 accepted = report.split("\n\n")[0].split("  Accepted\n")[1].splitlines()
 assert len(accepted) == len(acceptances) and accepted == sorted(accepted)
+
+# One font size in five is off, which leaves each majority standing. No two paddings are alike, so
+# those have no majority.
+for variant in variants:
+    variant["paddingLeft"] += random.uniform(-0.004, 0.004)
+    for layer in variant["children"]:
+        if layer["type"] == "TEXT" and random.random() < 0.2:
+            layer["style"]["fontSize"] += random.choice([-1e-6, 1e-6])
+for acceptance in acceptances:
+    if acceptance["what"] == "paddingLeft":
+        variant = next(it for it in variants if it["name"] == acceptance["in"])
+        acceptance["found"] = variant["paddingLeft"]
+acceptances = [it for it in acceptances if it["what"] != "style.fontSize of Label"]
+with open("rules.json", "w") as file:
+    json.dump({"Button": {"depends": depends, "accept": acceptances}}, file)
+report = report_on(variants, "--rules", "rules.json", "--tolerance", "0.01")
+assert blame_in(report) == {
+    title: blamed
+    for title, blamed in expected.items()
+    if title.startswith("Missing") or title == "Odd: style.fontSize of Label"
+}
