@@ -1,9 +1,10 @@
 // Says which values count as the same, when numbers may have rounding noise.
-import ./number { Number }
+import ./number { Number, is_beyond, is_higher }
 import ./rule { Value }
 
 // `margin` is the most that two numbers may differ by. With none, every value is compared exactly.
 pub type Tolerance { written: Text, margin: Number? }
+  where margin is not some(it) or not it.coefficient.negative
 
 pub Tolerance is Shown {
   fn text(self) -> Text { @written }
@@ -26,7 +27,24 @@ pub fn Tolerance.exact() -> Tolerance { Tolerance { written: "0", margin: none }
 
 pub spec fn Tolerance.is_exact(self) -> Bool { @margin is none }
 
+// The values are equal, or they're numbers and neither is more than the margin above the other.
+pub spec fn Tolerance.are_same(self, a: Value, b: Value) -> Bool {
+  opaque
+
+  claim result or a != b
+  claim if @is_exact() { result == (a == b) }
+
+  a == b
+    or (@margin is some(margin)
+      and number_in(a) is some(first)
+      and number_in(b) is some(second)
+      and not is_beyond(first, second, margin)
+      and not is_beyond(second, first, margin))
+}
+
 pub fn Tolerance.equates(self, a: Value, b: Value) -> Bool {
+  claim result == @are_same(a, b)
+
   if a == b { return true }
   margin = @margin else return false
   first = number_in(a) else return false
@@ -36,6 +54,10 @@ pub fn Tolerance.equates(self, a: Value, b: Value) -> Bool {
 
 // Returns true if every two of the values count as the same.
 pub fn Tolerance.equates_all(self, values: [Value]) -> Bool {
+  claim result == every a in values {
+    every b in values { @are_same(a, b) }
+  }
+
   ends = @extremes(values)
   ends.all(a => ends.all(b => @equates(a, b)))
 }
@@ -43,20 +65,40 @@ pub fn Tolerance.equates_all(self, values: [Value]) -> Bool {
 // Picks at most two of the values, so that whatever is the same as those is the same as them all.
 // That saves comparing every pair.
 pub fn Tolerance.extremes(self, values: [Value]) -> List<Value> {
-  var lowest: (Value, Number)? = none, highest: (Value, Number)? = none
-  for value in values {
-    if @margin is none { return with_another(value, values) }
-    number = number_in(value) else return with_another(value, values)
-    if lowest is not some((_, low)) or low.exceeds(number, Number.zero()) {
-      lowest = (value, number)
-    }
-
-    if highest is not some((_, high)) or number.exceeds(high, Number.zero()) {
-      highest = (value, number)
+  claim every end in result { values.has(end) }
+  claim every other: Value {
+    if every end in result { @are_same(other, end) } {
+      every it in values { @are_same(other, it) }
     }
   }
 
-  [lowest, highest].filter_map(it => it.map(end => end.0))
+  first = values.first() else return []
+  if @margin is none { return with_another(first, values) }
+  var low = number_in(first) else return with_another(first, values)
+  var high = low, lowest = first, highest = first
+  for at, value in values {
+    invariant values.has(lowest) and number_in(lowest) == low
+    invariant values.has(highest) and number_in(highest) == high
+    invariant every it in values[..at] { lies_between(it, low, high) }
+
+    next = number_in(value) else return with_another(value, values)
+    if low.is_above(next) { (lowest, low) = (value, next) }
+    if next.is_above(high) { (highest, high) = (value, next) }
+  }
+
+  prove every other: Value {
+    every it in values {
+      if @are_same(other, lowest) and @are_same(other, highest) { @are_same(other, it) }
+    }
+  } by {
+    ends_stand_in(self, other, it, lowest, highest, low, high)
+  }
+
+  [lowest, highest]
+}
+
+spec fn lies_between(value: Value, low: Number, high: Number) -> Bool {
+  number_in(value) is some(it) and not is_higher(low, it) and not is_higher(it, high)
 }
 
 // A value that's compared exactly is the same only as itself, so any other one settles the matter.
@@ -67,4 +109,32 @@ fn with_another(exact: Value, values: [Value]) -> List<Value> {
 fn number_in(value: Value) -> Number? {
   :json(text) = value else return none
   Number.parse(text)
+}
+
+pub proof fn sameness_is_mutual(tolerance: Tolerance, a: Value, b: Value) {
+  about tolerance.are_same(a, b)
+  claim tolerance.are_same(a, b) == tolerance.are_same(b, a)
+}
+
+proof fn ends_stand_in(
+  tolerance: Tolerance,
+  other: Value,
+  it: Value,
+  lowest: Value,
+  highest: Value,
+  low: Number,
+  high: Number,
+) {
+  require number_in(lowest) == low, number_in(highest) == high, lies_between(it, low, high)
+  require not tolerance.is_exact()
+  claim if tolerance.are_same(other, lowest) and tolerance.are_same(other, highest) {
+    tolerance.are_same(other, it)
+  }
+
+  if tolerance.margin is some(margin)
+      and number_in(other) is some(outer)
+      and number_in(it) is some(inner) {
+    number.an_end_is_further(inner, low, high, outer, margin)
+    number.nothing_exceeds_itself(outer, margin)
+  }
 }
