@@ -81,7 +81,6 @@ fn is_sum_positive(a: Number, b: Number, c: Number) -> Bool {
     second.exponent.value() - third.exponent.value(),
     most_places,
   )
-  prove common_unit(a, b, c) == third.exponent.value()
   spec unit = third.exponent.value()
   prove (total.value() > 0)
     == (first.in_units(unit) + second.in_units(unit) + third.in_units(unit) > 0)

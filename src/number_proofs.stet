@@ -6,25 +6,15 @@ proof fn fits_in_places(magnitude: Int, bits: Int, places: Int) {
   claim 2 * magnitude < big.power(10, places)
 
   tens_outgrow_twos(bits)
-  tens_grow(bits + 1, places)
 }
 
 proof fn tens_outgrow_twos(n: Int) { claim big.power(2, n) <= big.power(10, n) }
-
-proof fn tens_grow(low: Int, high: Int) {
-  require 0 <= low <= high
-  claim big.power(10, low) <= big.power(10, high)
-
-  big.exponents_add(10, low, high - low)
-}
 
 // A shift by `most` places or more takes any total but 0 at least that far from 0.
 proof fn shift_goes_far(total: Int, places: Int, most: Int) {
   require 0 <= most <= places
   claim if total > 0 { total * big.power(10, places) >= big.power(10, most) }
   claim if total < 0 { total * big.power(10, places) <= -big.power(10, most) }
-
-  tens_grow(most, places)
 }
 
 proof fn short_shifts_keep_sign(x: Int, y: Int, z: Int, upper: Int, lower: Int, most: Int) {
@@ -37,15 +27,8 @@ proof fn short_shifts_keep_sign(x: Int, y: Int, z: Int, upper: Int, lower: Int, 
   short = x * big.power(10, min(upper, most)) + y
   full = x * big.power(10, upper) + y
   big.exponents_add(10, upper, lower)
-  prove full * big.power(10, lower) == x * big.power(10, upper + lower) + y * big.power(10, lower)
-  if upper > most {
-    shift_goes_far(x, upper, most)
-    shift_goes_far(x, most, most)
-  }
+  if upper > most { shift_goes_far(x, upper, most) }
 
-  prove short == full
-    or (2 * min(short, full) > big.power(10, most))
-    or (2 * max(short, full) < -big.power(10, most))
   last_shift_keeps_sign(short, full, z, lower, most)
 }
 
@@ -55,11 +38,6 @@ proof fn last_shift_keeps_sign(short: Int, full: Int, z: Int, places: Int, most:
     or (2 * min(short, full) > big.power(10, most))
     or (2 * max(short, full) < -big.power(10, most))
   claim (short * big.power(10, min(places, most)) + z > 0) == (full * big.power(10, places) + z > 0)
-
-  if places > most {
-    shift_goes_far(short, most, most)
-    shift_goes_far(full, places, most)
-  }
 }
 
 proof fn rescale(it: Number, unit: Int, finer: Int) {
@@ -93,8 +71,6 @@ pub proof fn order_is_transitive(a: Number, b: Number, c: Number) {
   claim if is_higher(a, b) { not is_higher(b, a) and (is_higher(a, c) or is_higher(c, b)) }
 
   unit = common_unit(a, b, c)
-  any_unit_orders(a, b, unit)
-  any_unit_orders(b, a, unit)
   any_unit_orders(a, c, unit)
   any_unit_orders(c, b, unit)
 }
@@ -115,8 +91,6 @@ pub proof fn an_end_is_further(
   claim if is_beyond(other, it, margin) { is_higher(low, it) or is_beyond(other, low, margin) }
 
   unit = min(common_unit(it, low, high), common_unit(it, other, margin))
-  any_unit_will_do(it, other, margin, unit)
-  any_unit_will_do(other, it, margin, unit)
   any_unit_will_do(high, other, margin, unit)
   any_unit_will_do(other, low, margin, unit)
   any_unit_orders(it, high, unit)

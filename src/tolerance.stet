@@ -79,6 +79,8 @@ pub fn Tolerance.extremes(self, values: [Value]) -> List<Value> {
   for at, value in values {
     invariant values.has(lowest) and number_in(lowest) == low
     invariant values.has(highest) and number_in(highest) == high
+
+    // This is why the two ends can stand for the rest.
     invariant every it in values[..at] { lies_between(it, low, high) }
 
     next = number_in(value) else return with_another(value, values)
