@@ -122,6 +122,7 @@ Acceptances
 Tolerance
 - A plain decimal is digits, with at most one point that has digits on both sides. So `.5`, `5.`, `+1`,
   `-0` and `1e-3` are refused. Neither it nor a number in the kit is rounded, however long it is.
+- If the option is repeated, the last one counts.
 - It applies to each part that's compared by itself and is a number, such as `style.fontSize` or
   `effects[0].radius`.
 - It only decides who is blamed, and whether a Split is reported. Matching layers, learning, majorities

@@ -98,6 +98,35 @@ Either member may be left out, and the option may be repeated. A rule that appli
 acceptance that hides nothing, gets a warning on standard error. A file of another shape is refused
 with exit 2, and so are two different sets of axes for one subject of one component.
 
+## Letting rounding noise pass
+Scaling a frame leaves numbers like 11.999999 where you drew 12. With `--tolerance N` (or `-t N`), two
+numbers that differ by N or less count as the same. Here the 11.999999 passes, and the slip doesn't:
+
+    tmp/main examples/scaled.json --tolerance 0.01
+
+    Button: 6 variants
+      Depends on Size
+        padding
+
+      Odd: padding
+        found 8.500001 in
+          Size=Small, State=Rest
+        expected 8, as in 2 of 3 comparable variants with Size=Small
+          Size=Small, State=Hover
+          Size=Small, State=Pressed
+
+    1 finding in 1 component
+
+- N is a plain decimal such as `0.01` or `1`, and anything else is refused with exit 2. The default is 0.
+  Differences are exact, so 12.3 is within 0.3 of 12.
+- A number within N of the expected one isn't blamed, and numbers that are all within N of one another
+  aren't a Split. Noise isn't a finding, and isn't listed as accepted.
+- Colors, lists, strings such as "12" and "not set" are still compared exactly.
+- An expected value still needs a majority that shares it exactly. If noise leaves none, a slip is
+  reported in a Split, along with its noisy siblings.
+- Learning still goes by exact values. So a property that's noisy in most variants may be learned to
+  depend on every axis, which hides its slips. State its axes with `--rules` to find them.
+
 ## What's proved, and what's tested
 The proofs begin once the files have been read, and end before the findings are put into words. They
 hold whenever the check finishes. That it finishes, and doesn't crash, is only tested.
@@ -110,9 +139,10 @@ hold whenever the check finishes. That it finishes, and doesn't crash, is only t
 | Each matched layer's presence, name and properties are all compared, and each value is credited to the variant that has it. | Reading the layers and their values from the export. |
 | Comparable variants are just those that make the same choices on a property's axes. A name has no axes, unless they're stated. | Learning the right axes. |
 | A stated rule is used whenever the component has its subject and its axes, and then with just those axes. | Reading the rules files, wording a subject's title, and the warnings. |
-| A value is expected when, and only when, more than half of the comparable variants have exactly that value. Its siblings have it. The variants that differ from it are blamed, and no others, before any are accepted. Without a majority nobody is. | Putting each disagreement in the report. |
+| A value is expected when, and only when, more than half of the comparable variants have exactly that value. Its siblings have it. The variants that differ from it are blamed, and no others, before noise and accepted ones are let off. Without a majority nobody is. | Putting each disagreement in the report. |
 | An acceptance covers just the variants that have its component, subject and choices, and a value that it stands for. Unless it's in hex, it stands for no property value but its own. | Which values hex, null, true, false and a layer's name stand for. |
-| An Odd finding loses just its covered variants, and a Split goes just if its uncovered variants agree. Nobody new is blamed, and nobody else is let off. With nothing accepted, nothing is hidden. | Applying the right acceptances to each finding, and the Accepted list. |
+| Two values count as the same just if they're equal, or are numbers whose exact difference is within the tolerance. With no tolerance, only equal ones do. | Reading the tolerance, taking 0 for none, and telling which values are numbers and what their digits are. |
+| An Odd finding loses just its covered variants and those that count as the same as the expected value. A Split goes just if every two of its uncovered variants count as the same. Nobody new is blamed, and nobody else is let off. With nothing accepted, nothing is listed as accepted. | Applying the tolerance and the right acceptances to each finding, and wording the Accepted list. |
 | Each value that's kept for missing variants has such a majority, and its siblings are just those that have it. | Choosing which of those apply to a missing variant. |
 | Reordering the variants changes nothing that's learned or found, even among ties and duplicates. | Reading the export. |
 
@@ -123,11 +153,12 @@ The tests compare with slow, plain versions of the rules, on generated input:
   which layer is which. Where it isn't, as when a layer is both moved and renamed, the tests check
   only that two names aren't matched if they appear together or are of different kinds, and that
   a layer that's never renamed isn't split in two.
-- So does the report under generated rules files, along with what it lists as stated and accepted.
+- So does the report under generated rules files, with and without a tolerance, along with what it
+  lists as stated and accepted.
 
 Learning is also tested on kits that were made from a known rule, and never to blame most of the
 variants with one choice, unless that's one or two.
 
 Scripts run the built program on a kit of 1,101 variants with planted slips, with and without
-over 1,100 acceptances, and on kits with up to 30,000 different layer names. It hasn't been tried on a
-file that Figma itself exported.
+over 1,100 acceptances and rounding noise, and on kits with up to 30,000 different layer names. It
+hasn't been tried on a file that Figma itself exported.

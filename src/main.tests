@@ -192,3 +192,23 @@ test "the README's rules state the padding's axis, and accept its exception" wit
       """
   })
 }
+
+const scaled_kit: [u8] = embed "../examples/scaled.json"
+
+test "the README's tolerance passes the noise, and leaves the slip" with scenarios {
+  with_tool(() => {
+    write_file("scaled.json", scaled_kit)
+    expect run_command("scaled.json").stdout.contains("found 11.999999 in")
+    expect run_command("scaled.json --tolerance 0.01").stdout.cut_text("\n\n").1 == """
+        Odd: padding
+          found 8.500001 in
+            Size=Small, State=Rest
+          expected 8, as in 2 of 3 comparable variants with Size=Small
+            Size=Small, State=Hover
+            Size=Small, State=Pressed
+
+      1 finding in 1 component
+
+      """
+  })
+}
