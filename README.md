@@ -124,27 +124,37 @@ numbers that differ by N or less count as the same. Here the 11.999999 passes, a
 - Colors, lists, strings such as "12" and "not set" are still compared exactly.
 - An expected value still needs a majority that shares it exactly. If noise leaves none, a slip is
   reported in a Split, along with its noisy siblings.
-- Learning still goes by exact values. So a property that's noisy in most variants may be learned to
-  depend on every axis, which hides its slips. State its axes with `--rules` to find them.
+- Learning still goes by exact values, so noise can hide a slip. A property may then be learned to
+  depend on every axis, and the kit passes with no warning. One noisy variant in six can be enough.
+  State the property's axes with `--rules` to find its slips.
 
 ## What's proved, and what's tested
-The proofs begin once the files have been read, and end before the findings are put into words. They
-hold whenever the check finishes. That it finishes, and doesn't crash, is only tested.
+The proofs cover the check itself. Three things around it are only tested:
+- Reading the kit, the other files and the tolerance. That includes splitting a variant's name into
+  choices, and telling which values are numbers.
+- Writing the report and the warnings, and choosing the exit code. That includes giving each finding
+  the right acceptances and tolerance, and leaving no finding out.
+- That the check finishes, and doesn't crash.
 
-| Proved | Where the proof stops, and tests take over |
+It isn't proved that every slip is found. A variant is checked only against its comparable variants, so
+a property that's learned to depend on every axis can pass whatever its values are. Ids, positions,
+prototype links and the order of layers aren't checked at all.
+
+| Proved | Only tested |
 |-|-|
-| The axes are those that most readable names give, with just the choices that some variant has. Each variant is placed where its name says, or listed as misnamed. | Splitting a name at its commas and equals signs, and finding duplicates. |
-| The missing combinations are exactly those that no variant's name gives and no declaration for that component rules out. | Reading the declarations, and wording a block of combinations. |
-| Each layer of each placed variant is matched exactly once, never with another of the same variant, and only with layers whose parents match. | Whether it's matched with the *right* layers, and the path that it's shown under. |
-| Each matched layer's presence, name and properties are all compared, and each value is credited to the variant that has it. | Reading the layers and their values from the export. |
-| Comparable variants are just those that make the same choices on a property's axes. A name has no axes, unless they're stated. | Learning the right axes. |
-| A stated rule is used whenever the component has its subject and its axes, and then with just those axes. | Reading the rules files, wording a subject's title, and the warnings. |
-| A value is expected when, and only when, more than half of the comparable variants have exactly that value. Its siblings have it. The variants that differ from it are blamed, and no others, before noise and accepted ones are let off. Without a majority nobody is. | Putting each disagreement in the report. |
-| An acceptance covers just the variants that have its component, subject and choices, and a value that it stands for. Unless it's in hex, it stands for no property value but its own. | Which values hex, null, true, false and a layer's name stand for. |
-| Two values count as the same just if they're equal, or are numbers whose exact difference is within the tolerance. With no tolerance, only equal ones do. | Reading the tolerance, taking 0 for none, and telling which values are numbers and what their digits are. |
-| An Odd finding loses just its covered variants and those that count as the same as the expected value. A Split goes just if every two of its uncovered variants count as the same. Nobody new is blamed, and nobody else is let off. With nothing accepted, nothing is listed as accepted. | Applying the tolerance and the right acceptances to each finding, and wording the Accepted list. |
-| Each value that's kept for missing variants has such a majority, and its siblings are just those that have it. | Choosing which of those apply to a missing variant. |
-| Reordering the variants changes nothing that's learned or found, even among ties and duplicates. | Reading the export. |
+| The axes are those that most readable variant names give, with just the choices that some variant has. Each variant counts under the choices in its name, or is misnamed. | Finding duplicates. |
+| A combination is missing exactly when no variant has it and you haven't declared it impossible. | |
+| Each layer is matched across the variants just once, never with another layer of its own variant, and only with layers whose parents match. Misnamed variants are left out. | That it's matched with the *right* layers, and so whether it was renamed. |
+| Each matched layer's presence, name and properties go into the check, and each value is credited to the variant that has it. | |
+| Variants are comparable exactly when they make the same choices on a property's axes. A layer's name depends on no axis, unless you state that it does. | Learning the right axes. |
+| A rule that you state is used whenever the component has its subject and its axes, and then with just those axes. | The title that each subject goes by. |
+| A value is expected exactly when more than half of the comparable variants have that very value. The siblings that support it have it. Without such a majority, nobody is blamed. | |
+| A variant that differs from the expected value is blamed, unless it's within the tolerance or you accepted it. No other variant is. | |
+| Comparable variants with no majority are a Split, unless those that you haven't accepted all count as the same as one another. | |
+| Two values count as the same only when they're equal, or are numbers whose exact difference is within the tolerance. Then they always do. | |
+| An acceptance covers only its own component, subject and choices. Unless it's in hex, it covers no other value that a property is set to. With no acceptances, nothing is listed as accepted. | Which values it does cover, as with hex, "not set", and a layer's presence or name. |
+| The values that can be offered for a missing variant each have a strict majority, and their siblings are just those that have them. | That a missing variant is offered the right ones, and all of them. |
+| Reordering the variants changes nothing that's learned or found, even among ties and duplicates. | |
 
 The tests compare with slow, plain versions of the rules, on generated input:
 - What's learned is what a search of every set of axes gives, for up to eight of them.
