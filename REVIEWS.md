@@ -89,3 +89,81 @@ README.md or NOTES.md names each of these gaps, and each was seen.
 7. **Should noise affect which layers are matched?** Two layers named "Dot" are 4 and 8 wide, and one
    variant lacks the second. If its first is 3.999999 wide, `-t 0.01` reports the wrong one as absent,
    and expects 8 of the other.
+
+## 2027-01-08, at bc2d00b
+Two more bugs were found. The code hasn't changed since the review above, so its two are still open.
+
+Tried, on the built program:
+- 160 clean kits whose layers repeat (page dots, tabs, steps and breadcrumbs), with shared and with
+  numbered names, and buttons with an icon on either side.
+- 1,500 kits made from a known rule, with up to five variants taken out, to check the values offered
+  and who is blamed. 53 of 4,439 offers differed from the rule, and 22 findings blamed a good variant.
+  All were in kits with 23 variants or fewer left. The largest of each followed NOTES.md's rules.
+- 1,800 kits with noise in a padding and no slip, at `-t 0.01`. All passed, but see question 3.
+- A byte order mark, -0, half a surrogate pair, control characters, an empty set, two sets of one name,
+  files through links and pipes, and each kind of file given in another's place. None was misread.
+- 2,880 variants with 600 properties each (3 s, 600 MB), and 21,564 with 2,405 findings (5 s).
+
+### Bug 1: a clean row of page dots is told that its active dots should be gray
+
+    {"type": "COMPONENT_SET", "name": "Pager", "children": [
+      {"name": "Count=3, Active=1", "children": [{"name": "Dot", "fill": "blue"}, {"name": "Dot", "fill": "gray"}, {"name": "Dot", "fill": "gray"}]},
+      {"name": "Count=3, Active=2", "children": [{"name": "Dot", "fill": "gray"}, {"name": "Dot", "fill": "blue"}, {"name": "Dot", "fill": "gray"}]},
+      {"name": "Count=3, Active=3", "children": [{"name": "Dot", "fill": "gray"}, {"name": "Dot", "fill": "gray"}, {"name": "Dot", "fill": "blue"}]},
+      {"name": "Count=4, Active=1", "children": [{"name": "Dot", "fill": "blue"}, {"name": "Dot", "fill": "gray"}, {"name": "Dot", "fill": "gray"}, {"name": "Dot", "fill": "gray"}]},
+      {"name": "Count=4, Active=2", "children": [{"name": "Dot", "fill": "gray"}, {"name": "Dot", "fill": "blue"}, {"name": "Dot", "fill": "gray"}, {"name": "Dot", "fill": "gray"}]},
+      {"name": "Count=4, Active=3", "children": [{"name": "Dot", "fill": "gray"}, {"name": "Dot", "fill": "gray"}, {"name": "Dot", "fill": "blue"}, {"name": "Dot", "fill": "gray"}]},
+      {"name": "Count=4, Active=4", "children": [{"name": "Dot", "fill": "gray"}, {"name": "Dot", "fill": "gray"}, {"name": "Dot", "fill": "gray"}, {"name": "Dot", "fill": "blue"}]}]}
+
+Run it with `--impossible` and `{"Pager": ["Count=3, Active=4"]}`.
+
+**Right answer:** no finding, and exit 0, as when the dots are named "Dot 1" to "Dot 4". NOTES.md says
+that layers which share a name are told apart by their order, and that sharing a name isn't a fault.
+Its known limit is that a finding about a lost layer may name the wrong one. Here nothing was lost, the
+commonest arrangement has all four dots, and variants that have all four are blamed too.
+
+**What it did:** it exited with 1, and blamed six of the seven variants in three findings. This is the
+first, although the second dot of Active=1, Count=3 is gray:
+
+    Odd: fill of Dot #2
+      found "blue" in
+        Active=1, Count=3
+        Active=2, Count=4
+      expected "gray", as in 5 of 7 comparable variants
+
+Stating that each dot's fill depends on Active, which is true, gives five Splits. Tabs and steps that
+share a name are blamed too. With three sizes and two themes added, the dots pass, but stating the true
+axes then gives ten Splits.
+
+### Bug 2: a variant is blamed for having a prototype link
+
+    {"type": "COMPONENT_SET", "name": "Button", "children": [
+      {"name": "Size=Small, State=Rest", "transitionNodeID": "1:2", "transitionDuration": 300, "transitionEasing": "EASE_OUT"},
+      {"name": "Size=Small, State=Hover"}, {"name": "Size=Small, State=Pressed"},
+      {"name": "Size=Large, State=Rest"}, {"name": "Size=Large, State=Hover"}, {"name": "Size=Large, State=Pressed"}]}
+
+**Right answer:** no finding, and exit 0. README.md says that prototype links "aren't checked at all",
+and the link is all that sets this variant apart. Figma's format gives a link's target, duration and
+easing as these three members. That's from memory, since there's no real export here to check it by.
+
+**What it did:** it exited with 1, with `Odd: transitionDuration` and `Odd: transitionEasing`, and
+expected each to be "not set".
+
+### For the owner to decide
+Each of these was seen, and follows from a rule or a limit in NOTES.md.
+
+1. **Should Disabled be blamed when there are just two themes?** Take four states in two themes, where
+   each theme has its own blue, and its own gray for Disabled. Both disabled buttons are told to be blue,
+   since it takes three variants to make a rule. That's a very ordinary small kit.
+2. **Should two layers named "Icon" be told apart by their side?** Take Left=No/Yes and Right=No/Yes,
+   with a plus before the label and an arrow after it. A lone plus is matched with the arrows, so the
+   clean kit of four gets two Odd findings. With three sizes it passes, until the true axes are stated.
+3. **Should noise get a good variant blamed?** Take three sizes in two states, with radii of 4, 4 and
+   4, 4 and 8, 8, which passes. Change one 8 to 7.999999, and `-t 0.01` tells both large variants to
+   be 4. The ticket wants exit 0 for mere noise, but forbids the tolerance to change what's learned.
+   This is the other side of the first question in the review above.
+4. **Should a variant that's missing in every theme be offered its colors?** If Size=Small, State=Hover
+   is missing "for every Theme", nothing that depends on Theme is offered. If that leaves nothing, the
+   report says that "no majority applies", although each theme's variants all agree.
+5. **Should a mistyped choice be pointed out?** One "State=hover" in a grid of three by three gives
+   three Missing findings. Two ask for more "hover" variants, and none says that the name is the slip.
