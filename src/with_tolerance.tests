@@ -241,3 +241,66 @@ test "covered numbers that would be a Split by themselves aren't noise" with sce
       """
   })
 }
+
+test "one noisy sibling doesn't hide a slip" with scenarios {
+  kit = button(two_sizes, paddings("11.999999 20 12 8 8 8"))
+  with_tool(() => {
+    outcome = run_command("- -t 0.01", input: kit)
+    expect outcome.exit_code == 1 and outcome.stderr == ""
+    expect outcome.stdout == opening + """
+
+        Split: padding
+          found 11.999999 in
+            Size=Large, State=Hover
+          found 20 in
+            Size=Large, State=Pressed
+          found 12 in
+            Size=Large, State=Rest
+          no value is expected, since none has a majority of 3 comparable variants with Size=Large
+
+      1 finding in 1 component
+
+      """
+  })
+}
+
+fn three_sizes(state_names: [Text]) -> List<Text> {
+  ["Large", "Medium", "Small"].flat_map(size => state_names.map(it => "Size={size}, State={it}"))
+}
+
+test "noise doesn't get good variants blamed" with scenarios {
+  radii = "7.999999 8 4 4 4 4".words().map(it => "\"radius\":{it}")
+  with_tool(() => {
+    expect run_command("- -t 0.01", input: button(three_sizes(["Hover", "Rest"]), radii))
+      == CommandResult {
+        stdout: "Button: 6 variants\n  Depends on Size\n    radius\n\n0 findings in 1 component\n",
+      }
+  })
+}
+
+test "a slip is found although most variants have noise of their own" with scenarios {
+  large = paddings("12 11.999999 12 13 12")
+  medium = paddings("10.000002 9.999999 10.000001 9.999998 10")
+  small = paddings("8.000001 7.999999 8.000002 8 7.999998")
+  names = three_sizes(["Disabled", "Focus", "Hover", "Pressed", "Rest"])
+  with_tool(() => {
+    outcome = run_command("- -t 0.01", input: button(names, large + medium + small))
+    expect outcome.exit_code == 1 and outcome.stderr == ""
+    expect outcome.stdout == """
+      Button: 15 variants
+        Depends on Size
+          padding
+
+        Odd: padding
+          found 13 in
+            Size=Large, State=Pressed
+          expected 12, as in 3 of 5 comparable variants with Size=Large
+            Size=Large, State=Disabled
+            Size=Large, State=Hover
+            Size=Large, State=Rest
+
+      1 finding in 1 component
+
+      """
+  })
+}
