@@ -20,8 +20,28 @@ fn observe(kit: [Sketch], layer: Size, value_of: fn(Sketch, Drawn) -> Text) -> L
   })
 }
 
-fn learned(take title: Text, owner: Size, take observations: List<Observation>) -> Topic {
-  Topic { title, owner, axes: plain.governing_axes(axis_names.size, observations), observations }
+// Steps down from a number, by the margin or less, for as long as there's another to step to.
+fn lowest_linked(value: Value, observations: [Observation], margin: Int) -> Value {
+  number = text_of(value).to_int() else return value
+  lower = observations.first_where(it => {
+    text_of(it.value).to_int() is some(other) and number - margin <= other < number
+  }) else return value
+
+  lowest_linked(lower.value, observations, margin)
+}
+
+fn learned(
+  take title: Text,
+  owner: Size,
+  take observations: List<Observation>,
+  margin: Int = 0,
+) -> Topic {
+  bunched = observations.map(it => Observation {
+    ..it,
+    value: lowest_linked(it.value, observations, margin),
+  })
+
+  Topic { title, owner, axes: plain.governing_axes(axis_names.size, bunched), observations }
 }
 
 fn path_of(kit: [Sketch], layer: Size) -> Text {
@@ -32,7 +52,7 @@ fn path_of(kit: [Sketch], layer: Size) -> Text {
   if parent == 0 { name } else { "{path_of(kit, parent)} > {name}{number}" }
 }
 
-fn topics_of(kit: [Sketch]) -> List<Topic> {
+fn topics_of(kit: [Sketch], margin: Int = 0) -> List<Topic> {
   var topics = List<Topic>()
   for layer, planned in plan {
     if kit.all(it => it.layers[layer] is none) { continue }
@@ -58,7 +78,7 @@ fn topics_of(kit: [Sketch]) -> List<Topic> {
     topics.push(learned("type{suffix}", layer, observe(kit, layer, (_, _) => "\"{planned.kind}\"")))
     sizes = observe(kit, layer, (_, drawn) => drawn.size.map(size => "{size}") else "not set")
     if sizes.any(it => it.value != :json("not set")) {
-      topics.push(learned("size{suffix}", layer, sizes))
+      topics.push(learned("size{suffix}", layer, sizes, margin))
     }
   }
 
@@ -253,9 +273,9 @@ fn random_axes(edit rng: random.Rng) -> List<Size> {
 // `topics` have the stated axes in place of the learned ones, and `files` say all this in JSON.
 data Rules { topics: List<Topic>, stated: List<Text>, accepts: List<Accept>, files: List<Text> }
 
-fn random_rules(kit: [Sketch], seed: u32) -> Rules {
+fn random_rules(kit: [Sketch], seed: u32, margin: Int = 0) -> Rules {
   var rng = random.new(seed)
-  var rules = Rules { topics: topics_of(kit), stated: [], accepts: [], files: [] }
+  var rules = Rules { topics: topics_of(kit, margin), stated: [], accepts: [], files: [] }
   for edit topic in rules.topics {
     if rng.chance(0.3) {
       axes = random_axes(edit rng)
@@ -332,7 +352,7 @@ fn listed_under(report: Report, start: Str) -> List<Text> {
 
 fn expect_as_modeled(kit_seed: u32, rules_seed: u32, margin: Int) {
   kit = random_sketches(kit_seed)
-  rules = random_rules(kit, rules_seed)
+  rules = random_rules(kit, rules_seed, margin)
   var expected = List<Said>(), lines = List<Text>(), used = Set<Accept>()
   for topic in rules.topics {
     for group in plain.groups_on(topic.axes, topic.observations) {
@@ -372,13 +392,36 @@ test "a tolerance lets off just the noise, on learned and stated axes" (
   expect_as_modeled(kit_seed, rules_seed, margin: if is_wide { 2 } else { 1 })
 }
 
-test "a tolerance changes nothing that's learned, missing or duplicated" (seed: u32) {
+// The sizes are put ten apart, so each bunch is more than the margin from the next.
+test "noise that leaves the numbers in their bunches changes nothing that's learned" (seed: u32) {
   kit = random_sketches(seed)
-  (exact, tolerant) = (report_on(kit), report_on(kit, margin: 1))
-  expect tolerant.text.cut_text("\n\n").0 == exact.text.cut_text("\n\n").0
-  for start in ["Missing: ", "Duplicate: "] {
-    expect reported(tolerant).filter(it => it.title.starts_with(start))
-      == reported(exact).filter(it => it.title.starts_with(start))
+  var rng = random.new(seed), noisy = copy kit
+  margin = 1 + rng.below(4)
+  for edit sketch in noisy {
+    for edit layer in sketch.layers {
+      if edit layer is some(drawn) {
+        drawn.size = drawn.size.map(size => 10 * size - 12 + rng.below(margin + 1))
+      }
+    }
+  }
+
+  expect report_on(noisy, margin: margin).text.cut_text("\n\n").0
+    == report_on(kit).text.cut_text("\n\n").0
+}
+
+test "a tolerance changes nothing that's missing or duplicated, and offers need exact majorities" (
+  seed: u32,
+) {
+  kit = random_sketches(seed)
+  topics = topics_of(kit, margin: 1)
+  (exact, tolerant) = (reported(report_on(kit)), reported(report_on(kit, margin: 1)))
+  expect tolerant.filter(it => it.title.starts_with("Duplicate: "))
+    == exact.filter(it => it.title.starts_with("Duplicate: "))
+  expect tolerant.filter_map(it => it.title.strip_prefix("Missing: "))
+    == exact.filter_map(it => it.title.strip_prefix("Missing: "))
+  for finding in tolerant {
+    gap = finding.title.strip_prefix("Missing: ") else continue
+    expect offers_in(finding).sorted() == offers_for(kit, topics, choices_in(gap)).sorted()
   }
 }
 
