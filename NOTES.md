@@ -1,13 +1,7 @@
 # Notes
 
 ## Open questions
-1. Should numbers that are within the tolerance pool their votes? The ticket says that they "count as
-   the same", but rule 1 and SPEC.md ask for a majority that shares a value exactly, and they were
-   kept. So 11.999, 12, 12.001 and 20 are a Split that shows all four, and not an Odd that blames 20.
-2. Should learning ignore noise? The ticket says that the tolerance doesn't change which axes are
-   learned, so it doesn't. But where most variants have noise of their own, the property may be learned
-   to depend on every axis. Then nothing is compared, and a slip is missed, as it is without the
-   option. Stating the property's axes finds it.
+None.
 
 ## Rules that must always hold
 1. I'm only told to expect a value that more than half of the comparable variants share exactly.
@@ -22,6 +16,8 @@
 9. A number that's more than the tolerance from the expected value is always reported, unless I
    accepted it.
 10. Without `--tolerance`, or with 0, numbers are the same only if they're exactly equal.
+11. Noise that leaves a subject's numbers in the same bunches never changes the axes that are learned
+    for it.
 
 ## Other rules
 Values
@@ -125,8 +121,9 @@ Tolerance
 - If the option is repeated, the last one counts.
 - It applies to each part that's compared by itself and is a number, such as `style.fontSize` or
   `effects[0].radius`.
-- It only decides who is blamed, and whether a Split is reported. Matching layers, learning, majorities
-  and the values for a missing variant go by exact values.
+- Bunches are made from all of a subject's numbers in one component, and only learning uses them.
+- Close numbers don't pool their votes. So 11.999, 12, 12.001 and 20 are a Split that shows all four, and
+  a missing variant is offered no value where noise leaves no majority.
 - A variant with noise isn't blamed, and isn't cited as a sibling either, though it counts among the
   comparable variants. Two on opposite sides of the expected value pass even if they're further apart.
 - With no majority, every two of the numbers have to be within the tolerance. Otherwise the Split is

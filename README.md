@@ -124,9 +124,13 @@ numbers that differ by N or less count as the same. Here the 11.999999 passes, a
 - Colors, lists, strings such as "12" and "not set" are still compared exactly.
 - An expected value still needs a majority that shares it exactly. If noise leaves none, a slip is
   reported in a Split, along with its noisy siblings.
-- Learning still goes by exact values, so noise can hide a slip. A property may then be learned to
-  depend on every axis, and the kit passes with no warning. One noisy variant in six can be enough.
-  State the property's axes with `--rules` to find its slips.
+- For learning, a subject's numbers are sorted into *bunches*, and each bunch counts as one number. A
+  new bunch begins wherever a number is more than N above the one before it. So noise that leaves the
+  numbers in the same bunches never changes the axes that are learned.
+- A chain of close numbers is one bunch, however wide it is. At `-t 1`, paddings of 8, 9 and 10 for three
+  sizes are learned to be the same throughout, and are then reported for being too far apart. Keep N
+  below the smallest step that you mean, or state the axes.
+- Layers are matched by exact values, and numbers are shown unrounded.
 
 ## What's proved, and what's tested
 The proofs cover the check itself. Three things around it are only tested:
@@ -166,8 +170,9 @@ The tests compare with slow, plain versions of the rules, on generated input:
 - So does the report under generated rules files, with and without a tolerance, along with what it
   lists as stated and accepted.
 
-Learning is also tested on kits that were made from a known rule, and never to blame most of the
-variants with one choice, unless that's one or two.
+Learning is also tested on kits that were made from a known rule, to give the same axes when noise is
+added within the bunches, and never to blame most of the variants with one choice, unless that's one
+or two.
 
 Scripts run the built program on a kit of 1,101 variants with planted slips, with and without
 over 1,100 acceptances and rounding noise, and on kits with up to 30,000 different layer names. It

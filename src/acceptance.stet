@@ -1,5 +1,5 @@
 // Deliberate exceptions and rounding noise. They're let off once a review is finished, so that
-// can't change what's learned or expected.
+// can't change what's expected.
 import json
 import ./grid { Axis, are_distinct, is_on }
 import ./impossible { Declaration, rules_out }

@@ -104,7 +104,10 @@ fn warn_of_unused_acceptances(acceptances: [Acceptance], report: Report) {
 fn run(options: Options) -> u8 {
   declarations = options.impossible.flat_map(file => read_impossible(file))
   rules = read_rules(options.rules)
-  reviews = read_kit(options.kit).map(component => Review(component, declarations, rules.stated))
+  reviews = read_kit(options.kit).map(component => {
+    Review(component, declarations, rules.stated, options.tolerance)
+  })
+
   for declaration in declarations { warn_if_unused(declaration, reviews) }
   warn_of_unused_rules(rules.stated, reviews)
 

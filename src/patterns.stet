@@ -5,6 +5,7 @@ import ./layers { Slot, is_matching, is_sound, times_matched }
 import ./learn
 import ./occurrence { Occurrence, Spot, is_at, times_in }
 import ./rule { Group, Observation, Rule, Value, is_over }
+import ./tolerance { Tolerance }
 
 pub type Aspect = presence | name | property(Text)
 
@@ -96,7 +97,11 @@ pub spec fn obeys(pattern: Pattern, stated: List<Size>?) -> Bool {
   }
 }
 
-pub fn find_patterns(placed: [Placed], stated_for: fn(Subject) -> List<Size>?) -> List<Pattern> {
+pub fn find_patterns(
+  placed: [Placed],
+  tolerance: Tolerance,
+  stated_for: fn(Subject) -> List<Size>?,
+) -> List<Pattern> {
   claim are_true_of(result, placed)
   claim every pattern in result { obeys(pattern, stated_for(pattern.subject)) }
 
@@ -114,7 +119,7 @@ pub fn find_patterns(placed: [Placed], stated_for: fn(Subject) -> List<Size>?) -
 
     patterns.append(aspects_of(slot).map(aspect => {
       stated = stated_for(Subject { layer: copy slot.path, aspect })
-      pattern_of(aspect, slot, slots, placed, stated)
+      pattern_of(aspect, slot, slots, placed, stated, tolerance)
     }))
   }
 
@@ -134,6 +139,7 @@ fn pattern_of(
   slots: [Slot],
   placed: [Placed],
   stated: List<Size>?,
+  tolerance: Tolerance,
 ) -> Pattern {
   claim result.subject.aspect == aspect and is_about(result, slot, slots, placed)
   claim obeys(result, stated)
@@ -149,7 +155,7 @@ fn pattern_of(
 
   // No axes are learned for a name, since overrides are lost when a buyer switches variants.
   axes: List<Size> = stated
-    else if aspect is :name { [] } else { learn.governing_axes(observations) }
+    else if aspect is :name { [] } else { learn.governing_axes(tolerance.bunched(observations)) }
   Pattern {
     subject: Subject { layer: slot.path, aspect },
     rule: Rule(axes, observations),

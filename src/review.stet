@@ -9,6 +9,7 @@ import ./kit { Component, Variant }
 import ./patterns { Pattern, Subject, are_true_of, find_patterns }
 import ./selection { Selection }
 import ./stated { Stated, Topic, are_as_stated, has_rule, stated_axes }
+import ./tolerance { Tolerance }
 import ./wording { subject_text }
 
 // All that was learned and found. The report is written from this alone.
@@ -58,6 +59,7 @@ pub fn Review.new(
   component: Component,
   declarations: [Declaration],
   stated: Stated = Map(),
+  tolerance: Tolerance = Tolerance.exact(),
 ) -> Review {
   claim result.component == component.name
   claim follow_majority(result.axes.map(axis => axis.name), component.variants)
@@ -84,7 +86,13 @@ pub fn Review.new(
     }
   }
 
-  review_in_order(component.name, standard_order(component.variants), declarations, stated)
+  review_in_order(
+    component.name,
+    standard_order(component.variants),
+    declarations,
+    stated,
+    tolerance,
+  )
 }
 
 pub fn Review.topic(self, subject: Subject) -> Topic {
@@ -102,10 +110,11 @@ pub proof fn order_is_ignored(
   b: Component,
   declarations: [Declaration],
   stated: Stated,
+  tolerance: Tolerance,
 ) {
   require a.name == b.name, is_permutation(a.variants, b.variants)
-  claim if Review(a, declarations, stated) returns first
-      and Review(b, declarations, stated) returns second {
+  claim if Review(a, declarations, stated, tolerance) returns first
+      and Review(b, declarations, stated, tolerance) returns second {
     first == second
   }
 
@@ -132,6 +141,7 @@ fn review_in_order(
   take variants: List<Variant>,
   declarations: [Declaration],
   stated: Stated,
+  tolerance: Tolerance,
 ) -> Review {
   grid = Grid(variants)
   drawn = grid.combinations()
@@ -142,7 +152,7 @@ fn review_in_order(
     drawn,
     misnamed: grid.misnamed,
     duplicates: grid.duplicates(),
-    patterns: find_patterns(grid.placed, subject => {
+    patterns: find_patterns(grid.placed, tolerance, subject => {
       stated_axes(stated, Topic { component, subject: subject_text(subject) }, grid.axes)
     }),
     impossible,

@@ -1,6 +1,6 @@
 // Says which values count as the same, when numbers may have rounding noise.
 import ./number { Number, is_beyond, is_higher }
-import ./rule { Value }
+import ./rule { Observation, Value }
 
 // `margin` is the most that two numbers may differ by. With none, every value is compared exactly.
 pub type Tolerance { written: Text, margin: Number? }
@@ -106,6 +106,24 @@ spec fn lies_between(value: Value, low: Number, high: Number) -> Bool {
 // A value that's compared exactly is the same only as itself, so any other one settles the matter.
 fn with_another(exact: Value, values: [Value]) -> List<Value> {
   if values.first_where(it => it != exact) is some(other) { [exact, other] } else { [exact] }
+}
+
+// Replaces each number with the lowest of its bunch. A bunch goes on until a number is more than
+// the margin above the one before it, so a chain of close numbers is one bunch however wide it is.
+pub fn Tolerance.bunched(self, observations: [Observation]) -> List<Observation> {
+  margin = @margin else return copy observations
+  values = Set.of(observations.map(it => it.value)).keys()
+  var rising = values.filter_map(value => (value, try number_in(value)))
+  rising.sort_with((a, b) => b.1.is_above(a.1))
+
+  var lowest = Map<Value, Value>()
+  for at in 1..rising.size {
+    (previous, below) = rising[at - 1]
+    (value, above) = rising[at]
+    if not above.exceeds(below, margin) { lowest[value] = lowest.get(previous) else previous }
+  }
+
+  observations.map(it => Observation { ..it, value: lowest.get(it.value) else it.value })
 }
 
 fn number_in(value: Value) -> Number? {

@@ -145,8 +145,9 @@ fn disagreement(topic: Topic, group: [Observation], margin: Int = 0) -> Said? {
 fn report_on(kit: [Sketch], files: [Text] = [], margin: Int = 0) -> Report {
   var rules = Rulebook()
   for source in files { rules.add_file(source) }
-  reviews = export.read_components(export_of(kit)).map(it => Review(it, [], rules.stated))
   tolerance = Tolerance.read("{margin}") else panic("the margin is a plain decimal")
+  reviews =
+    export.read_components(export_of(kit)).map(it => Review(it, [], rules.stated, tolerance))
   Report(reviews, shows_all: true, rules.acceptances, tolerance)
 }
 

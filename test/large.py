@@ -149,3 +149,11 @@ assert blame_in(report) == {
     for title, blamed in expected.items()
     if title.startswith("Missing") or title == "Odd: style.fontSize of Label"
 }
+
+# The padding's axis is learned as well, although no two paddings are alike.
+del depends["paddingLeft"]
+with open("rules.json", "w") as file:
+    json.dump({"Button": {"depends": depends, "accept": acceptances}}, file)
+learned = report_on(variants, "--rules", "rules.json", "--tolerance", "0.01")
+assert "  Depends on Size\n    paddingLeft\n" in learned
+assert blame_in(learned) == blame_in(report)
