@@ -247,12 +247,73 @@ test "a rename is found in any order of layers that the kit uses" (seed: u32) {
 test "a value that's usual in both namesakes doesn't go to the one that has it once more" {
   large = "Text:x=20 Text:x=16"
   medium = "Text:x=16 Text:x=14"
+  expect matched("{large} | {large} | {large} | {medium} | {medium} | Text:x=16")
+    == "Text=012345, Text #2=01234"
   expect matched("{large} | {large} | {medium} | {medium} | {medium} | Text:x=16")
-    == "Text=01234, Text #2=012345"
+    == "Text=012345, Text #2=01234"
 }
 
 test "a slip that gives a layer its namesake's value doesn't draw others to it" {
   full = "Dot:x=1 Dot:x=2"
   expect matched("{full} | {full} | Dot:x=1 Dot:x=1 | Dot:x=1") == "Dot=0123, Dot #2=012"
   expect matched("{full} | {full} | Dot:x=2 Dot:x=2 | Dot:x=2") == "Dot=012, Dot #2=0123"
+}
+
+test "where nothing tells which namesakes a variant lacks, it lacks the last ones" {
+  expect matched("Dot Dot Dot | Dot Dot Dot | Dot") == "Dot=012, Dot #2=01, Dot #3=01"
+  expect matched("Dot | Dot | Dot Dot Dot") == "Dot=012, Dot #2=2, Dot #3=2"
+  expect matched("Dot Dot | Dot Dot | Spot") == "Dot=012, Dot #2=01"
+}
+
+test "what one variant lacks doesn't tell what another does" {
+  full = "Dot:x=1 Dot:x=2"
+  expect matched("{full} | {full} | {full} | Dot:x=2 | Dot:x=9") == "Dot=0124, Dot #2=0123"
+}
+
+test "a namesake that few variants have is the one that's lacked" {
+  expect matched("Dot:x=2 | Dot:x=2 | Dot:x=2 | Dot:x=1 Dot:x=2 | Dot:x=9 Label:type=T")
+    == "Dot=3, Dot #2=01234, Label=4"
+}
+
+// What an item looks like before the active one, when it's active, and after it.
+const looks: List<List<Text>> = [
+  ["gray", "blue", "gray"],
+  ["done", "current", "next"],
+  ["full", "full", "empty"],
+]
+
+// Page dots, steps or stars, in rows of several lengths. A longer row goes on where a shorter one
+// ends.
+fn random_rows(seed: u32) -> List<Text> {
+  var rng = random.new(seed), variants = List<Text>()
+  look = looks[rng.below(looks.size)]
+  counts = rng.sample([1, 2, 3, 4, 5, 6], 2 + rng.below(3))
+  (first_active, last_active) = (rng.below(2), 2 + rng.below(5))
+  (has_lines, has_arrows, is_scaled) = (rng.chance(0.3), rng.chance(0.3), rng.chance(0.3))
+  for theme in 0..1 + rng.below(2) {
+    for count in counts {
+      for active in first_active..=min(count, last_active) {
+        items = List.filled_by(count, at => {
+          state = look[1 + (at + 1 - active).sign()]
+          width = if is_scaled { ":width={state}{count}" } else { "" }
+          "Item:fill={state}{theme}{width}"
+        })
+
+        row = items.join(if has_lines { " Line:type=L " } else { " " })
+        variants.push(if has_arrows { "Back:type=A {row} Next:type=A" } else { row })
+      }
+    }
+  }
+
+  rng.shuffle(edit variants)
+  variants
+}
+
+test "the items in rows of several lengths are matched as if they were numbered" (seed: u32) {
+  placed = random_rows(seed).map(words => variant_of(words))
+  slots = match_layers(placed)
+  expect slots.size == (placed.map(it => it.variant.layers.size).max() else 0)
+  for slot in slots {
+    expect slot.path == ["Next"] or Set.of(slot.occurrences.map(it => it.position)).size == 1
+  }
 }
