@@ -47,12 +47,16 @@ Layers
 - Where two layers could each be a third one renamed, but appear together, only one is taken to be it.
 - A change in the order of layers isn't reported. A layer that moves to another parent is absent from
   one and present in the other.
-- Layers that share a name and a parent are told apart by their order. If a variant has fewer of them,
-  `type` and `componentId` say which it has, and then the other properties, by whether other variants
-  have had those values there. That needs the commonest arrangement to have them all.
+- If a variant has fewer of the layers that share a name and a parent, `type` and `componentId` say which
+  it has, and then the other properties, by whether variants that lack none have had those values there.
+  That needs the commonest arrangement to have them all. Next, it lacks those that fewer variants have.
+- A value that one such layer has had just once may be a slip, so it counts for less. That doesn't apply
+  if several variants have equally few of them, as when a choice sets the number of dots.
 - Sharing a name isn't a fault. Known limit: if a variant lacks one such layer, the finding can name
-  the wrong one, or offer the other's value. That happens where they're identical, where one's value at
-  one size is the other's at another, or where the commonest arrangement lacks one too.
+  the wrong one, or offer the other's value. That happens where only the layers inside them differ, where
+  one's value at one size is the other's at another, or where the commonest arrangement lacks one too.
+- Known limit: if the only longer row whose second dot is active is missing or has a slip there, a shorter
+  one may be blamed for lacking that dot, until the longer one is put right.
 - A layer is shown by its commonest name. If an earlier one under that parent is shown so too, it gets
   the first free number, as in "Dot #2".
 - A layer's name and properties are compared only among the variants that have the layer, and its

@@ -62,6 +62,11 @@ may turn every kind gray. Variants that make the same choices on those axes are 
 an inference: a slip that was copied consistently can look like a rule, and a deliberate one-off
 looks like a slip. So the report begins with what was learned.
 
+Layers that share a name and a parent, such as a row of dots, are told apart by their order. If a variant
+has fewer of them, their own properties tell which it lacks. Where nothing tells, it's taken to lack the
+last ones, so a finding may name the last dot when you deleted the first. Give such layers names of their
+own to be sure.
+
 ## Correcting it
 A `--rules` (or `-r`) file states what governs a subject, and accepts deliberate exceptions. A
 *subject* is written as in a finding's title, such as `padding`, `color of Label`, `layer Icon` or
@@ -167,6 +172,7 @@ The tests compare with slow, plain versions of the rules, on generated input:
   which layer is which. Where it isn't, as when a layer is both moved and renamed, the tests check
   only that two names aren't matched if they appear together or are of different kinds, and that
   a layer that's never renamed isn't split in two.
+- Clean rows of dots, steps or stars of several lengths are matched as if they were numbered.
 - So does the report under generated rules files, with and without a tolerance, along with what it
   lists as stated and accepted.
 

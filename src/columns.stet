@@ -13,10 +13,10 @@ pub data Column { layers: List<Occurrence> = [], profile: Profile = Profile() }
 
 fn Column.heading(self) -> Str { @layers[0].layer.name }
 
-fn Column.add(edit self, child: Occurrence, lineups: Lineups) {
+fn Column.add(edit self, child: Occurrence, lineups: Lineups, may_be_guess: Bool) {
   from child
 
-  @profile.add(child.layer, lineups)
+  @profile.add(child.layer, lineups, may_be_guess)
   @layers.push(child)
 }
 
@@ -43,12 +43,14 @@ pub fn align(take rows: List<Row>) -> List<Column> {
     has_at_most(result, variant, (old rows).count(row => layers_of(row, variant) > 0))
   }
 
-  // The commonest rows go first, so that the odd ones are fitted to them.
+  // The commonest rows go first, so that the odd ones are fitted to them. Of equally common
+  // ones, those with the most namesakes do, since only they show what each of those is like.
   var counts = Map<List<Text>, Int>()
   for row in rows { counts.increment(names(row)) }
-  rows.sort_by(row => -counts[names(row)])
+  ranks = Map.of(counts.keys(), it => (it, (-counts[it], Set.of(it).size - it.size)))
+  rows.sort_by(row => ranks[names(row)])
 
-  lineups = Lineups(counts.keys().sorted_by(lineup => -counts[lineup]))
+  lineups = Lineups(counts)
   var columns = List<Column>()
   spec sorted = rows
   for at, row in take rows {
@@ -90,6 +92,7 @@ fn add_row(take columns: List<Column>, take row: Row, lineups: Lineups) -> List<
 
   steps = pair_up(columns, row, lineups)
   homes = find_homes(steps, columns, row, lineups)
+  lacked = vacant_headings(columns, homes)
   for child, home in homes {
     invariant every at, column in columns {
       every it in column.layers { holds(row, it) or holds((old columns)[at].layers, it) }
@@ -110,10 +113,26 @@ fn add_row(take columns: List<Column>, take row: Row, lineups: Lineups) -> List<
       }
     }
 
-    if home is some(column) { columns[column].add(row[child], lineups) }
+    if home is some(column) {
+      may_be_guess = lacked.has(columns[column].heading())
+      columns[column].add(row[child], lineups, may_be_guess)
+    }
   }
 
   with_new_columns(columns, steps, row, homes, lineups)
+}
+
+fn vacant_headings(columns: [Column], homes: [Size?]) -> Set<Text> {
+  var is_vacant = List.filled(columns.size, true), headings = Set<Text>()
+  for home in homes {
+    if home is some(column) { is_vacant[column] = false }
+  }
+
+  for at, column in columns {
+    if is_vacant[at] { headings.add(column.heading()) }
+  }
+
+  headings
 }
 
 // For each layer of the row, finds the column that it belongs in, if there is one yet.
@@ -235,7 +254,7 @@ fn with_new_columns(
       :right(child) => if homes[child] is none {
         earliest += place_among(merged[earliest..], row[child].layer.name, lineups)
         var column = Column {}
-        column.add(row[child], lineups)
+        column.add(row[child], lineups, may_be_guess: false)
         merged.insert(earliest, column)
         earliest += 1
       }
@@ -269,17 +288,30 @@ fn pair_up(columns: [Column], row: [Occurrence], lineups: Lineups) -> List<Step>
     namesakes.increment(name)
   }
 
+  // Where nothing else tells, the first namesakes are paired, and the last ones are left over.
+  (column_turns, child_turns) = (namesakes_before(headings), namesakes_before(names(row)))
   pairing.best_in_order(columns.size, row.size, (at, child) => {
     column = columns[at]
     heading = headings[at]
     layer = row[child].layer
-    if layer.name == heading { return Fit { ..column.profile.fit(layer), names: 1 } }
+    earliness = -column_turns[at] - child_turns[child]
+    if layer.name == heading {
+      return Fit { ..column.profile.fit(layer, lineups), names: 1, earliness }
+    }
 
     may_be_renamed = surplus[layer.name] > 0
       and surplus[heading] < 0
       and column.profile.has_kind_of(layer)
       and not column.profile.appears_beside(layer.name, namesakes[heading], lineups)
     if not may_be_renamed { return none }
-    Fit { ..column.profile.fit(layer), renames: 1 }
+    Fit { ..column.profile.fit(layer, lineups), renames: 1, earliness }
+  })
+}
+
+fn namesakes_before(lineup: [Text]) -> List<Int> {
+  var seen = Map<Text, Int>()
+  lineup.map(name => {
+    seen.increment(name)
+    seen[name] - 1
   })
 }

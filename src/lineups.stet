@@ -3,15 +3,18 @@
 // The names of a layer's neighbors.
 pub data Place { previous: Text?, next: Text? }
 
-// `by_name` has the position of each lineup that has a name, and how often it has it.
+// `all` has the commonest first. `by_name` has the position of each lineup that has a name, and how
+// often it has it.
 pub type Lineups {
   all: List<List<Text>>,
   by_name: Map<Text, Map<Size, Int>>,
   places: Map<Text, Set<Place>>,
+  of_varying_count: Set<Text>,
 }
 
-// Takes them with the commonest first.
-pub fn Lineups.new(take all: List<List<Text>>) -> Lineups {
+// Takes the number of variants that have each lineup.
+pub fn Lineups.new(counts: Map<List<Text>, Int>) -> Lineups {
+  all = counts.keys().sorted_by(lineup => -counts[lineup])
   var by_name = Map<Text, Map<Size, Int>>(), places = Map<Text, Set<Place>>()
   for position, lineup in all {
     for at, name in lineup {
@@ -21,8 +24,21 @@ pub fn Lineups.new(take all: List<List<Text>>) -> Lineups {
     }
   }
 
-  Lineups { all, by_name, places }
+  variants = all.map(lineup => counts[lineup])
+  varying = by_name.keys().filter(name => is_often_fewer(by_name[name], variants))
+  Lineups { all, by_name, places, of_varying_count: Set.of(varying) }
 }
+
+// Takes how many layers of one name each lineup has, and how many variants have each lineup.
+fn is_often_fewer(namesakes: Map<Size, Int>, variants: [Int]) -> Bool {
+  var variants_with = Map<Int, Int>()
+  for lineup, count in namesakes { variants_with.get_or_insert(count, 0) += variants[lineup] }
+  most = variants_with.keys().max() else panic("a lineup has the name")
+  variants_with.any((count, holders) => count < most and holders > 1)
+}
+
+// Several variants have equally few layers of this name, as when a choice sets the number of dots.
+pub fn Lineups.count_varies(self, name: Str) -> Bool { @of_varying_count.has(name) }
 
 pub fn Lineups.having(self, name: Str) -> read Map<Size, Int> { @by_name[name] }
 

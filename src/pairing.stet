@@ -2,12 +2,14 @@
 // the first of three named "Dot" is renamed, it slides the other two along by one.
 
 // How well a pair of layers fits, or the sum for several pairs. Earlier fields count first.
+// `earliness` is lower for each namesake that comes before either layer.
 pub data Fit {
   names: Int = 0,
   renames: Int = 0,
   kinds: Int = 0,
   likeness: Int = 0,
   popularity: Int = 0,
+  earliness: Int = 0,
 }
 
 Fit is Ordered
@@ -19,6 +21,7 @@ fn Fit.plus(self, other: Fit) -> Fit {
     kinds: @kinds + other.kinds,
     likeness: @likeness + other.likeness,
     popularity: @popularity + other.popularity,
+    earliness: @earliness + other.earliness,
   }
 }
 

@@ -24,15 +24,18 @@ pub type Profile {
 
 pub fn Profile.new() -> Profile { Profile {} }
 
-pub fn Profile.add(edit self, layer: Layer, lineups: Lineups) {
+// A layer may have been put here by a guess, which mustn't become evidence for the next one.
+pub fn Profile.add(edit self, layer: Layer, lineups: Lineups, may_be_guess: Bool) {
   if not @has_name(layer.name) {
     @names.add(layer.name)
     @places.add_all(lineups.places_of(layer.name))
     for lineup, count in lineups.having(layer.name) { @names_in.get_or_insert(lineup, 0) += count }
   }
 
-  @variant_count += 1
   @kinds.add(kind_of(layer))
+  if may_be_guess { return }
+
+  @variant_count += 1
   for property in layer.properties { @values.increment(property) }
 }
 
@@ -52,21 +55,23 @@ pub fn Profile.appears_beside(self, name: Str, namesakes: Int, lineups: Lineups)
 // How well a layer fits that's out of the usual order. It has moved if it has one of these names.
 // It may also be renamed, since a choice can govern the order, as by putting the icon on the right.
 pub fn Profile.fit_out_of_order(self, layer: Layer, lineups: Lineups) -> Fit? {
-  if @has_name(layer.name) { return Fit { ..@fit(layer), names: 1 } }
+  if @has_name(layer.name) { return Fit { ..@fit(layer, lineups), names: 1 } }
 
   is_renamed = @places.has_any(lineups.places_of(layer.name))
     and @has_kind_of(layer)
     and not @appears_beside(layer.name, 1, lineups)
-  if is_renamed { Fit { ..@fit(layer), renames: 1 } } else { none }
+  if is_renamed { Fit { ..@fit(layer, lineups), renames: 1 } } else { none }
 }
 
 // How well a layer fits, apart from its name. A value that was seen only once may be a slip, so it
 // loses a tie. Higher counts say no more, as they depend on how many variants make each choice.
-pub fn Profile.fit(self, layer: Layer) -> Fit {
+// In rows of several lengths, one sighting is as good as more: each dot may be active just once.
+pub fn Profile.fit(self, layer: Layer, lineups: Lineups) -> Fit {
   counts = layer.properties.filter_map(property => @values.get(property))
+  confirmed = if lineups.count_varies(layer.name) { 0 } else { counts.count(count => count > 1) }
   Fit {
     kinds: Int(@has_kind_of(layer)),
     likeness: counts.size,
-    popularity: @variant_count + counts.count(count => count > 1),
+    popularity: @variant_count + confirmed,
   }
 }
