@@ -44,10 +44,10 @@ pub fn align(take rows: List<Row>) -> List<Column> {
   }
 
   // The commonest rows go first, so that the odd ones are fitted to them. Of equally common
-  // ones, those with the most namesakes do, since only they show what each of those is like.
+  // ones, the longest series does, since only it shows what each of its items is like.
   var counts = Map<List<Text>, Int>()
   for row in rows { counts.increment(names(row)) }
-  ranks = Map.of(counts.keys(), it => (it, (-counts[it], Set.of(it).size - it.size)))
+  ranks = Map.of(counts.keys(), it => (it, (-counts[it], -repeats_in(it))))
   rows.sort_by(row => ranks[names(row)])
 
   lineups = Lineups(counts)
@@ -68,6 +68,18 @@ pub fn align(take rows: List<Row>) -> List<Column> {
   for edit column in columns { column.layers.sort_by(it => it.variant) }
 
   columns
+}
+
+// Counts the layers that carry on a series, such as "Dot Dot" or "Step Line Step Line".
+fn repeats_in(lineup: [Text]) -> Int {
+  var neighbors = Set<(Text, Text)>(), repeats = 0
+  for at in 1..lineup.size {
+    pair = (copy lineup[at - 1], copy lineup[at])
+    if pair.0 == pair.1 or neighbors.has(pair) { repeats += 1 }
+    neighbors.add(pair)
+  }
+
+  repeats
 }
 
 fn add_row(take columns: List<Column>, take row: Row, lineups: Lineups) -> List<Column> {
