@@ -49,3 +49,65 @@ test "a clean row of page dots passes, although they share a name" with scenario
       """
   })
 }
+
+const label = `{"name":"Label","type":"TEXT"}`
+const left_icon = `{"name":"Left icon","type":"INSTANCE","componentId":"1:1"}`
+const right_icon = `{"name":"Right icon","type":"INSTANCE","componentId":"1:1"}`
+
+const icon_rules = """
+    Depends on Icon
+      layer Left icon
+      layer Label
+      layer Right icon
+    The same throughout
+      componentId of Left icon
+      type of Left icon
+      type of Label
+      and 2 more
+
+  """
+
+test "icons on opposite sides of the label aren't one renamed layer" with scenarios {
+  kit = component("Button", [
+    variant("Icon=End", [label, right_icon]),
+    variant("Icon=Only", [left_icon]),
+    variant("Icon=Start", [left_icon, label]),
+  ])
+
+  with_tool(() => {
+    outcome = run_command("-", input: kit)
+    expect outcome.exit_code == 0 and outcome.stderr == ""
+    expect outcome.stdout == "Button: 3 variants\n{icon_rules}\n0 findings in 1 component\n"
+  })
+}
+
+test "a label that's really renamed is still reported among such icons" with scenarios {
+  variants = ["Large", "Medium", "Small"].flat_map(size => {
+    alone: Text = if size == "Small" { label.replace("Label", "Text") } else { label }
+    [
+      variant("Icon=End, Size={size}", [label, right_icon]),
+      variant("Icon=None, Size={size}", [alone]),
+      variant("Icon=Only, Size={size}", [left_icon]),
+      variant("Icon=Start, Size={size}", [left_icon, label]),
+    ].list()
+  })
+
+  with_tool(() => {
+    outcome = run_command("-", input: component("Button", variants))
+    expect outcome.exit_code == 1 and outcome.stderr == ""
+    expect outcome.stdout == "Button: 12 variants\n" + icon_rules + """
+
+        Odd: name of layer Label
+          found "Text" in
+            Icon=None, Size=Small
+          expected "Label", as in 8 of 9 comparable variants
+            Icon=End, Size=Large
+            Icon=End, Size=Medium
+            Icon=End, Size=Small
+            and 5 more
+
+      1 finding in 1 component
+
+      """
+  })
+}
