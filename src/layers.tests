@@ -317,3 +317,49 @@ test "the items in rows of several lengths are matched as if they were numbered"
     expect slot.path == ["Next"] or Set.of(slot.occurrences.map(it => it.position)).size == 1
   }
 }
+
+// Each variant has some of these layers, in this order. All but the label are of one kind.
+const button_layers: List<Text> = ["Lead", "Left", "Label", "Right", "Trail"]
+
+fn random_buttons(edit rng: random.Rng) -> List<Text> {
+  List.filled_by(2 + rng.below(6), _ => {
+    button_layers.filter(_ => rng.chance(0.4)).join(" ").replace("Label", "Label:type=T")
+  })
+}
+
+fn is_ever_before(first: Str, second: Str, placed: [Placed]) -> Bool {
+  placed.any(it => has_child(it, first) and has_child(it, second))
+    and button_layers.join(" ").cut_text(first).1 is some(rest)
+    and rest.contains(second)
+}
+
+test "names on opposite sides of a third are never one layer, whichever comes first" (seed: u32) {
+  var rng = random.new(seed)
+  placed = random_buttons(edit rng).map(words => variant_of(words))
+  for slot in match_layers(placed)[1..] {
+    own = names(slot.occurrences)
+    for third in button_layers {
+      expect not own.any(name => is_ever_before(name, third, placed))
+        or not own.any(name => is_ever_before(third, name, placed))
+    }
+  }
+}
+
+test "a layer that's renamed where it stands is never taken for a new one" (seed: u32) {
+  var rng = random.new(seed)
+  buttons = random_buttons(edit rng)
+  renamed = buttons[0].replace(button_layers[rng.below(button_layers.size)], "New")
+  placed = (buttons + buttons + [renamed]).map(words => variant_of(words))
+  expect match_layers(placed).all(slot => slot.path != ["New"])
+}
+
+test "names on opposite sides are two layers, though each also stands alone" {
+  expect matched("Label:type=T Right | Right | Left | Left Label:type=T")
+    == "Left=23, Label=03, Right=01"
+}
+
+test "a layer that's on both sides of the label may be renamed on either" {
+  (left, right) = ("Icon Label:type=T", "Label:type=T Icon")
+  expect matched("{left} | {left} | {right} | {right} | Left Label:type=T | Label:type=T Right")
+    == "Icon=012345, Label=012345"
+}
