@@ -41,6 +41,8 @@ Layers
   their layers differently, it's enough that the two names are somewhere between the same neighbors.
 - So two layers of one kind that take turns in one place are the same layer. A "Ring" rectangle in
   Focus and an "Overlay" rectangle in Hover are a rename, unless the name is stated to depend on State.
+- A name that's only ever before some third layer, such as the label, and one that's only ever after it
+  are two layers. But a layer that's on both sides of it under one name may be renamed on either.
 - A layer that's both moved and renamed is another layer, so one name is reported absent and the other
   present. Known limit: if that follows a choice, as when every Icon=Right variant has its label first
   and calls it "Text", it's learned as a rule and nothing is reported.

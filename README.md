@@ -170,8 +170,8 @@ The tests compare with slow, plain versions of the rules, on generated input:
 - The whole report has just the disagreements, duplicates and values for missing variants that it
   should, on kits with renamed, lost, moved, nested and same-named layers. In those kits it's clear
   which layer is which. Where it isn't, as when a layer is both moved and renamed, the tests check
-  only that two names aren't matched if they appear together or are of different kinds, and that
-  a layer that's never renamed isn't split in two.
+  only that two names aren't matched if they appear together, are of different kinds or keep to opposite
+  sides of a third, and that a layer that's never renamed isn't split in two.
 - Clean rows of dots, steps or stars of several lengths are matched as if they were numbered.
 - So does the report under generated rules files, with and without a tolerance, along with what it
   lists as stated and accepted.

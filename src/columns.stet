@@ -313,8 +313,7 @@ fn pair_up(columns: [Column], row: [Occurrence], lineups: Lineups) -> List<Step>
 
     may_be_renamed = surplus[layer.name] > 0
       and surplus[heading] < 0
-      and column.profile.has_kind_of(layer)
-      and not column.profile.appears_beside(layer.name, namesakes[heading], lineups)
+      and column.profile.may_be(layer, namesakes[heading], lineups)
     if not may_be_renamed { return none }
     Fit { ..column.profile.fit(layer, lineups), renames: 1, earliness }
   })

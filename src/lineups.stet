@@ -1,4 +1,5 @@
 // The different lists of names that one layer's children have in the variants.
+import ./sides { Sides, sides_by_name }
 
 // The names of a layer's neighbors.
 pub data Place { previous: Text?, next: Text? }
@@ -9,6 +10,7 @@ pub type Lineups {
   all: List<List<Text>>,
   by_name: Map<Text, Map<Size, Int>>,
   places: Map<Text, Set<Place>>,
+  sides: Map<Text, Sides>,
   of_varying_count: Set<Text>,
 }
 
@@ -24,9 +26,11 @@ pub fn Lineups.new(counts: Map<List<Text>, Int>) -> Lineups {
     }
   }
 
+  // A name that only one lineup has can't stand between two that never appear together.
+  sides = sides_by_name(all, by_name.keys().filter(name => by_name[name].size > 1))
   variants = all.map(lineup => counts[lineup])
   varying = by_name.keys().filter(name => is_often_fewer(by_name[name], variants))
-  Lineups { all, by_name, places, of_varying_count: Set.of(varying) }
+  Lineups { all, by_name, places, sides, of_varying_count: Set.of(varying) }
 }
 
 // Takes how many layers of one name each lineup has, and how many variants have each lineup.
@@ -43,6 +47,8 @@ pub fn Lineups.count_varies(self, name: Str) -> Bool { @of_varying_count.has(nam
 pub fn Lineups.having(self, name: Str) -> read Map<Size, Int> { @by_name[name] }
 
 pub fn Lineups.places_of(self, name: Str) -> read Set<Place> { @places[name] }
+
+pub fn Lineups.sides_of(self, name: Str) -> read Sides { @sides[name] }
 
 // Says whether each other name comes after this one, in the commonest lineup that has both.
 pub fn Lineups.what_follows(self, name: Str) -> Map<Text, Bool> {

@@ -3,6 +3,7 @@
 import ./kit { Layer, Property }
 import ./lineups { Lineups, Place }
 import ./pairing { Fit }
+import ./sides { Sides }
 
 // A spinner in an icon's place is an instance of another component, and not a renamed icon.
 data Kind { layer_type: Text?, component_id: Text? }
@@ -18,6 +19,7 @@ pub type Profile {
   names: Set<Text> = Set(),
   names_in: Map<Size, Int> = Map(),
   places: Set<Place> = Set(),
+  sides: Sides = Sides(),
   kinds: Set<Kind> = Set(),
   values: Map<Property, Int> = Map(),
 }
@@ -29,6 +31,7 @@ pub fn Profile.add(edit self, layer: Layer, lineups: Lineups, may_be_guess: Bool
   if not @has_name(layer.name) {
     @names.add(layer.name)
     @places.add_all(lineups.places_of(layer.name))
+    @sides.add(lineups.sides_of(layer.name))
     for lineup, count in lineups.having(layer.name) { @names_in.get_or_insert(lineup, 0) += count }
   }
 
@@ -41,11 +44,18 @@ pub fn Profile.add(edit self, layer: Layer, lineups: Lineups, may_be_guess: Bool
 
 fn Profile.has_name(self, name: Str) -> Bool { @names.has(name) }
 
-pub fn Profile.has_kind_of(self, layer: Layer) -> Bool { @kinds.has(kind_of(layer)) }
+fn Profile.has_kind_of(self, layer: Layer) -> Bool { @kinds.has(kind_of(layer)) }
+
+// Whether the layer could be this one under another name, if it's in the right place.
+pub fn Profile.may_be(self, layer: Layer, namesakes: Int, lineups: Lineups) -> Bool {
+  @has_kind_of(layer)
+    and not @appears_beside(layer.name, namesakes, lineups)
+    and not @sides.oppose(lineups.sides_of(layer.name))
+}
 
 // A name can't be this layer's new name if some variant has it as well as this layer. Where
 // `namesakes` layers share a name, that's only certain of a variant that has them all.
-pub fn Profile.appears_beside(self, name: Str, namesakes: Int, lineups: Lineups) -> Bool {
+fn Profile.appears_beside(self, name: Str, namesakes: Int, lineups: Lineups) -> Bool {
   is_own = @has_name(name)
   lineups.having(name).any((lineup, count) => {
     (@names_in.get(lineup) else 0) - count * Int(is_own) >= namesakes
@@ -57,9 +67,7 @@ pub fn Profile.appears_beside(self, name: Str, namesakes: Int, lineups: Lineups)
 pub fn Profile.fit_out_of_order(self, layer: Layer, lineups: Lineups) -> Fit? {
   if @has_name(layer.name) { return Fit { ..@fit(layer, lineups), names: 1 } }
 
-  is_renamed = @places.has_any(lineups.places_of(layer.name))
-    and @has_kind_of(layer)
-    and not @appears_beside(layer.name, 1, lineups)
+  is_renamed = @places.has_any(lineups.places_of(layer.name)) and @may_be(layer, 1, lineups)
   if is_renamed { Fit { ..@fit(layer, lineups), renames: 1 } } else { none }
 }
 

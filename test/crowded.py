@@ -32,3 +32,6 @@ expect_findings(100, 300, 100, lambda variant, layer: f"Vector {100 * variant + 
 expect_findings(1000, 6, 1000, lambda variant, layer: f"Vector {variant}.{layer}")
 expect_findings(2, 6000, 2, lambda variant, layer: f"Vector {variant}.{layer}")
 expect_findings(100, 300, 100, lambda variant, layer: f"Vector {variant // 3}.{layer}")
+
+# Every other layer keeps its name, so each new name has hundreds of others on either side.
+expect_findings(500, 6, 1000, lambda variant, layer: f"Vector {variant * (layer % 2)}.{layer}")
