@@ -212,3 +212,29 @@ test "the README's tolerance passes the noise, and leaves the slip" with scenari
       """
   })
 }
+
+test "a prototype link is neither compared nor listed" with scenarios {
+  kit = `{"type":"COMPONENT_SET","name":"Button","children":[`
+    + `{"name":"Size=Small, State=Rest","padding":8,"children":[{"name":"Label"}],`
+    + `"transitionNodeID":"1:2","transitionDuration":300,"transitionEasing":"EASE_OUT"},`
+    + `{"name":"Size=Small, State=Hover","padding":8,"children":[{"name":"Label"}]},`
+    + `{"name":"Size=Small, State=Pressed","padding":8,"children":[{"name":"Label"}]},`
+    + `{"name":"Size=Large, State=Rest","padding":12,"children":[{"name":"Label"}]},`
+    + `{"name":"Size=Large, State=Hover","padding":12,"children":[{"name":"Label",`
+    + `"transitionNodeID":"1:3","transitionDuration":150,"transitionEasing":"LINEAR"}]},`
+    + `{"name":"Size=Large, State=Pressed","padding":12,"children":[{"name":"Label"}]}]}`
+  with_tool(() => {
+    outcome = run_command("-", input: kit)
+    expect outcome.exit_code == 0 and outcome.stderr == ""
+    expect outcome.stdout == """
+      Button: 6 variants
+        Depends on Size
+          padding
+        The same throughout
+          layer Label
+
+      0 findings in 1 component
+
+      """
+  })
+}
