@@ -91,3 +91,25 @@ test "a set that has lost its name or its variants is refused, and not passed ov
   members = each(`"key":"9f3c","name":"Tag"`, `"key":"9f3c","children":[]`, `"id":"1:2"`)
   expect read_components(`{"type":"COMPONENT_SET",` + members + "}") fails json.Error { .. }
 }
+
+// The ways in which an export gives a prototype link, each with all of its members.
+table Link    | members: Str {
+  timed       | `"transitionNodeID":"1:2","transitionDuration":300,"transitionEasing":"EASE_OUT",`
+  curved      | `"transitionNodeID":null,"transitionDuration":0.5,"transitionEasing":{"x1":0.4},`
+  interaction | `"interactions":[{"trigger":{"type":"ON_CLICK"},"actions":[{"type":"BACK"}]}],`
+  reaction    | `"reactions":[{"action":{"destinationId":"1:2","transition":{"duration":0.3}}}],`
+}
+
+// Each layer is inside the next, and the last is the variant.
+fn nested_layers(links: [Link?]) -> Text {
+  var layer = ""
+  for link in links {
+    layer = "\{{link?.members else ""}" + `"name":"Size=S","gap":4,"children":[` + layer + "]}"
+  }
+
+  `{"type":"COMPONENT_SET","name":"Button","children":[` + layer + "]}"
+}
+
+test "a kit reads the same with prototype links as without, wherever they are" (links: [Link?; 4]) {
+  expect read_components(nested_layers(links)) == read_components(nested_layers([none; 4]))
+}
