@@ -9,7 +9,7 @@ pub const max_json_depth = 10_000
 const ignored_members: List<Text> = [
   "name", "children", "id", "key", "absoluteBoundingBox.x", "absoluteBoundingBox.y",
   "absoluteRenderBounds", "relativeTransform", "overrides", "exposedInstances", "interactions",
-  "reactions", "transitionNodeID",
+  "reactions", "transitionNodeID", "transitionDuration", "transitionEasing",
 ]
 
 // Returns every component set in the export, however deep it lies, in the order of the file.
