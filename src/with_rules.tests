@@ -163,6 +163,33 @@ test "a missing variant's values come from the stated groups" with scenarios {
   })
 }
 
+test "a missing variant is offered a value whose stated axis has only one choice" with scenarios {
+  kit = grid("Small Large", "Rest Pressed Hover", (size, state) => {
+    if size == 0 and state == 2 { none } else { padding(8 + 4 * size) }
+  })
+
+  rules = `{"Button": {"depends": {"padding": ["Size", "Theme"]}}}`
+  with_tool(() => {
+    outcome = run_with(kit.replace("Size=", "Theme=Light, Size="), [rules], "-r")
+    expect outcome.exit_code == 1 and outcome.stderr == ""
+    expect outcome.stdout == """
+      Button: 5 variants
+        Stated to depend on Size and Theme
+          padding
+
+        Missing: Size=Small, State=Hover, Theme=Light
+          expected
+            padding: 8
+          as in 2 of 2 comparable variants with Size=Small, Theme=Light
+            Size=Small, State=Pressed, Theme=Light
+            Size=Small, State=Rest, Theme=Light
+
+      1 finding in 1 component
+
+      """
+  })
+}
+
 fn even_button() -> Text { grid("Small Large", "Rest Hover", (_, _) => padding(8)) }
 
 fn refusal(message: Str) -> CommandResult {
