@@ -34,8 +34,8 @@ pub fn choices_text(axes: [Size], combination: [Size]) -> Text {
 }
 
 // Each layer's size has its own axes, and C may govern whether one layer is there. Some
-// combinations are missing, and some are drawn twice.
-pub fn random_sketches(seed: u32) -> List<Sketch> {
+// combinations are missing, and some are drawn twice. The `fixed_axes` have only one choice.
+pub fn random_sketches(seed: u32, fixed_axes: [Size] = []) -> List<Sketch> {
   var rng = random.new(seed), sketches = List<Sketch>()
   weights = plan.map(_ => axis_names.map(_ => rng.below(3) / 2))
   optional = rng.below(plan.size)
@@ -44,6 +44,7 @@ pub fn random_sketches(seed: u32) -> List<Sketch> {
   drawn_in_ten = 3 + rng.below(8)
   for cell in 0..18 {
     combination: List<Size> = [cell / 6, cell / 2 % 3, cell % 2]
+    if fixed_axes.any(axis => combination[axis] > 0) { continue }
     for _ in 0..Int(rng.below(10) < drawn_in_ten) + Int(rng.below(20) == 0) {
       var sketch = Sketch { combination, layers: [] }
       for at, planned in plan {

@@ -426,11 +426,7 @@ test "a tolerance changes nothing that's missing or duplicated, and offers need 
   }
 }
 
-test "a missing variant's values follow the stated rules, whatever is accepted" (
-  kit_seed: u32,
-  rules_seed: u32,
-) {
-  kit = random_sketches(kit_seed)
+fn expect_offers_as_stated(kit: [Sketch], rules_seed: u32) {
   rules = random_rules(kit, rules_seed)
   findings = reported(report_on(kit, rules.files))
   for finding in findings {
@@ -442,4 +438,18 @@ test "a missing variant's values follow the stated rules, whatever is accepted" 
     expect findings.count(it => it.title.starts_with(start))
       == reported(report_on(kit)).count(it => it.title.starts_with(start))
   }
+}
+
+test "a missing variant's values follow the stated rules, whatever is accepted" (
+  kit_seed: u32,
+  rules_seed: u32,
+) {
+  expect_offers_as_stated(random_sketches(kit_seed), rules_seed)
+}
+
+test "a missing variant's values follow the stated rules in a partial export too" (
+  kit_seed: u32,
+  rules_seed: u32,
+) {
+  expect_offers_as_stated(random_sketches(kit_seed, fixed_axes: [each(0..3)]), rules_seed)
 }
