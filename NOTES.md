@@ -81,7 +81,8 @@ Combinations
 - An axis's choices are those that some variant has, so a choice that no variant has isn't missed.
 - Names are matched exactly, apart from spaces around `=` and `,`. A choice can't contain a comma.
 - Combinations that are missing together may be one finding, as in "Size=Small, State=Loading, for
-  every Theme". It gives only the values that don't depend on the free axes.
+  every Theme". It gives only the values that don't depend on the free axes. An axis with
+  only one choice is never free.
 - Each copy of a duplicate is checked, and has a vote. Known limit: three copies of one slip outvote
   two good siblings, which are then blamed. The duplicate is reported too.
 - A misnamed variant is left out.

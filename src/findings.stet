@@ -51,7 +51,9 @@ pub fn each_finding(
   // Without axes there is no combination to name.
   if review.gaps.is_empty() or review.axes.is_empty() { return }
   forecast = Forecast(review.patterns)
-  for gap in review.gaps { found(missing(review.axes, gap, forecast)) }
+  for gap in review.gaps {
+    found(missing(review.axes, spelled_out(review.axes, gap), forecast))
+  }
 }
 
 // `lines` has one for each variant that was hidden, and `used` has the acceptances that hid them.
@@ -166,16 +168,19 @@ fn missing(axes: [Axis], gap: [Pick], forecast: Forecast) -> Finding {
   Finding { title: "Missing: {gap_text(axes, gap)}", parts, details }
 }
 
-// A free axis that has only one choice is spelled out, as it would be in the variant's name.
-fn gap_text(axes: [Axis], take gap: List<Pick>) -> Text {
+// An axis that has only one choice isn't free, so the gap gets that choice's name and its values.
+fn spelled_out(axes: [Axis], take gap: List<Pick>) -> List<Pick> {
+  for at, axis in axes {
+    if axis.choices.size == 1 { gap.push_unique(Pick { axis: at, choice: 0 }) }
+  }
+
+  gap
+}
+
+fn gap_text(axes: [Axis], gap: [Pick]) -> Text {
   var free = List<Text>()
   for at, axis in axes {
-    if gap.any(pick => pick.axis == at) { continue }
-    if axis.choices.size == 1 {
-      gap.push(Pick { axis: at, choice: 0 })
-    } else {
-      free.push(axis.name)
-    }
+    if gap.all(pick => pick.axis != at) { free.push(axis.name) }
   }
 
   picks = selection_text(axes, gap)
