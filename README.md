@@ -103,6 +103,19 @@ Either member may be left out, and the option may be repeated. A rule that appli
 acceptance that hides nothing, gets a warning on standard error. A file of another shape is refused
 with exit 2, and so are two different sets of axes for one subject of one component.
 
+### A deliberate difference in just two variants may be blamed
+Two variants can be too few to pass for a rule. Take four states in two themes, where each theme has
+its own blue, and its own gray for Disabled. Both disabled buttons are told to be blue. Either state that
+the state matters:
+
+    {"Button": {"depends": {"color": ["State", "Theme"]}}}
+
+Or accept the two grays, which keeps the other states compared with one another:
+
+    {"Button": {"accept": [
+      {"what": "color", "in": "State=Disabled, Theme=Light", "found": "#CCCCCC"},
+      {"what": "color", "in": "State=Disabled, Theme=Dark", "found": "#333333"}]}}
+
 ## Letting rounding noise pass
 Scaling a frame leaves numbers like 11.999999 where you drew 12. With `--tolerance N` (or `-t N`), two
 numbers that differ by N or less count as the same. Here the 11.999999 passes, and the slip doesn't:

@@ -378,3 +378,31 @@ test "an acceptance applies to each component of its name, and needs to hide in 
       == [true, false, false, false, true, false]
   })
 }
+
+test "the README's two disabled buttons are blamed until they're stated or accepted"
+    with scenarios {
+  themes = [
+    ("Light", `"r":0,"g":0.4,"b":1`, `"r":0.8,"g":0.8,"b":0.8`),
+    ("Dark", `"r":0.2,"g":0.6,"b":1`, `"r":0.2,"g":0.2,"b":0.2`),
+  ]
+
+  kit = button(themes.flat_map(((theme, blue, gray)) => {
+    ["Rest", "Hover", "Pressed", "Disabled"].map(state => {
+      color = if state == "Disabled" { gray } else { blue }
+      ("State={state}, Theme={theme}", `"color":{` + color + "}")
+    })
+  }))
+
+  rules = each(
+    `{"Button": {"depends": {"color": ["State", "Theme"]}}}`,
+    `{"Button": {"accept": [`
+      + `{"what": "color", "in": "State=Disabled, Theme=Light", "found": "#CCCCCC"},`
+      + `{"what": "color", "in": "State=Disabled, Theme=Dark", "found": "#333333"}]}}`,
+  )
+
+  with_tool(() => {
+    expect run_with(kit, []).stdout.count("Odd: color") == 2
+    outcome = run_with(kit, [rules])
+    expect outcome.exit_code == 0 and outcome.stderr == ""
+  })
+}
