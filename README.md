@@ -169,6 +169,7 @@ prototype links and the order of layers aren't checked at all.
 | Each layer is matched across the variants just once, never with another layer of its own variant, and only with layers whose parents match. Misnamed variants are left out. | That it's matched with the *right* layers, and so whether it was renamed. |
 | Each matched layer's presence, name and properties go into the check, and each value is credited to the variant that has it. | |
 | Variants are comparable exactly when they make the same choices on a property's axes. A layer's name depends on no axis, unless you state that it does. | Learning the right axes. |
+| Numbers within the tolerance of each other are put in one bunch. If a subject's numbers form no chain, nothing else is. This relies on their being sorted, which is checked on every call. | That learning goes by those bunches, and which numbers are kept apart where there's a chain. |
 | A rule that you state is used whenever the component has its subject and its axes, and then with just those axes. | The title that each subject goes by. |
 | A value is expected exactly when more than half of the comparable variants have that very value. The siblings that support it have it. Without such a majority, nobody is blamed. | |
 | A variant that differs from the expected value is blamed, unless it's within the tolerance or you accepted it. No other variant is. | |
