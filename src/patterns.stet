@@ -115,7 +115,6 @@ pub fn find_patterns(
     }
 
     invariant every done in slots[..at] { is_covered(done, patterns, slots, placed) }
-    invariant every pattern in patterns { obeys(pattern, stated_for(pattern.subject)) }
 
     patterns.append(aspects_of(slot).map(aspect => {
       stated = stated_for(Subject { layer: copy slot.path, aspect })

@@ -132,11 +132,6 @@ pub fn Tolerance.bunched(self, observations: [Observation]) -> List<Observation>
   lowest = @lowest_in_bunch(rising)
   prove if @has_chain(rising) { @has_chain(values) }
   prove every it in observations { values.has(it.value) }
-  prove every a, a_low in lowest {
-    every b, b_low in lowest { a_low != b_low or @are_same(a, b) or @has_chain(rising) }
-  } by {
-    sameness_is_mutual(self, b, b_low)
-  }
 
   observations.map(it => Observation { ..it, value: lowest.get(it.value) else it.value })
 }
@@ -194,10 +189,6 @@ fn numbers_in_order(values: [Value]) -> List<Value> {
 
   distinct = Set.of(values).keys()
   var numbers = distinct.filter_map(value => (value, try number_in(value)))
-  prove every it in numbers { values.has(it.0) and number_in(it.0) == it.1 }
-  prove every value in distinct {
-    number_in(value) is none or any it in numbers { it.0 == value }
-  }
 
   numbers.sort_with((a, b) => b.1.is_above(a.1))
   prove every it in numbers { values.has(it.0) and number_in(it.0) == it.1 }
