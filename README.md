@@ -186,9 +186,10 @@ The tests compare with slow, plain versions of the rules, on generated input:
   which layer is which. Where it isn't, as when a layer is both moved and renamed, the tests check
   only that two names aren't matched if they appear together, are of different kinds or keep to opposite
   sides of a third, and that a layer that's never renamed isn't split in two.
-- Clean rows of dots, steps or stars of several lengths are matched as if they were numbered.
 - So does the report under generated rules files, with and without a tolerance, along with what it
   lists as stated and accepted.
+
+Clean rows of dots, steps or stars of several lengths are tested to be matched as if they were numbered.
 
 Learning is also tested on kits that were made from a known rule, to give the same axes when noise is
 added within the bunches, and never to blame most of the variants with one choice, unless that's one

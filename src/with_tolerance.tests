@@ -304,3 +304,13 @@ test "a slip is found although most variants have noise of their own" with scena
       """
   })
 }
+
+test "steps that are within the tolerance form a chain, which is learned as one number"
+    with scenarios {
+  kit = button(three_sizes(["Hover", "Rest"]), paddings("10 10 9 9 8 8"))
+  with_tool(() => {
+    expect run_command("- -t 0.9", input: kit).exit_code == 0
+    expect run_command("- -t 1", input: kit).stdout
+      .contains("The same throughout\n    padding\n\n  Split: padding\n")
+  })
+}

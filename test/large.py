@@ -1,7 +1,7 @@
 #!/usr/bin/env python3
 """Plants slips in a large kit, and checks that the built program reports those and no others.
 Then it accepts them all, and checks that only the missing variants are left. Last, it adds rounding
-noise, and checks that a tolerance lets just that pass.
+noise, and checks that a tolerance lets just that pass, on stated and on learned axes.
 
 An argument sets the number of brands, each of which adds about 500 variants.
 """
