@@ -160,7 +160,8 @@ The proofs cover the check itself. Three things around it are only tested:
 
 It isn't proved that every slip is found. A variant is checked only against its comparable variants, so
 a property that's learned to depend on every axis can pass whatever its values are. Ids, positions,
-prototype links and the order of layers aren't checked at all.
+prototype links and the order of layers aren't checked at all. The export gives a layer's position on the
+canvas, so a label that's been nudged inside its variant is missed.
 
 | Proved | Only tested |
 |-|-|

@@ -1,4 +1,4 @@
-// The rules in NOTES.md, worked out in the slowest and most obvious way. This shares no code with
+// The rules for learning, worked out in the slowest and most obvious way. This shares no code with
 // the checker, so that one slip can't change both.
 import ./rule { Observation, Value }
 
