@@ -52,8 +52,6 @@ These are the ones that neither SPEC.md nor README.md gives.
 - Known limit: if a variant lacks one such layer, the finding can name the wrong one, or offer the
   other's value. That happens where only the layers inside them differ, where one's value at one size is
   the other's at another, or where the commonest arrangement lacks one too.
-- Known limit: if the only longer row whose second dot is active is missing or has a slip there, a shorter
-  one may be blamed for lacking that dot, until the longer one is put right.
 
 ### Learning
 - Axes whose pattern more than a third of the variants break are chosen only if none do better.

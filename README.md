@@ -64,8 +64,13 @@ looks like a slip. So the report begins with what was learned.
 
 Layers that share a name and a parent, such as a row of dots, are told apart by their order. If a variant
 has fewer of them, their own properties tell which it lacks. Where nothing tells, it's taken to lack the
-last ones, so a finding may name the last dot when you deleted the first. Give such layers names of their
-own to be sure.
+last ones, so a finding may name the last dot when you deleted the first.
+
+A good short row can also be blamed for a fault in a longer one. Take a clean pager of three or four
+dots, and leave out Count=4, Active=1. No longer row then shows the first dot active, so the short row's
+dots are matched with the wrong ones, and Count=3, Active=1 is blamed for having "Dot #4". Active=2 and
+Active=3 do the same, and so does a slip in the longer row's active dot. The blame goes when the longer
+row is put right. To be sure, give such layers names of their own.
 
 ## Correcting it
 A `--rules` (or `-r`) file states what governs a subject, and accepts deliberate exceptions. A

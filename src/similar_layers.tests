@@ -12,12 +12,18 @@ fn component(name: Str, variants: [Text]) -> Text {
   `{"type":"COMPONENT_SET",` + variant(name, variants)[1..]
 }
 
-fn pager() -> Text {
+// The row of four whose active dot is `left_out` isn't drawn.
+fn pager(left_out: Int? = none, is_numbered: Bool = false) -> Text {
   var variants = List<Text>()
   for count in 3..=4 {
     for active in 1..=count {
-      fills = List.filled_by(count, at => if at + 1 == active { "blue" } else { "gray" })
-      dots = fills.map(fill => `{"name":"Dot","fill":"` + fill + `"}`)
+      if count == 4 and left_out == active { continue }
+      dots = List.filled_by(count, at => {
+        name: Text = if is_numbered { "Dot {at + 1}" } else { "Dot" }
+        fill = if at + 1 == active { "blue" } else { "gray" }
+        `{"name":"` + name + `","fill":"` + fill + `"}`
+      })
+
       variants.push(variant("Count={count}, Active={active}", dots))
     }
   }
@@ -47,6 +53,22 @@ test "a clean row of page dots passes, although they share a name" with scenario
       0 findings in 1 component
 
       """
+  })
+}
+
+test "the README's short row is blamed for a missing longer one, until its dots are numbered"
+    with scenarios {
+  active = each(1..=3)
+  with_tool(() => {
+    write_file("impossible.json", `{"Pager": ["Count=3, Active=4"]}`)
+    shared = run_command("- -i impossible.json", input: pager(active)).stdout
+    expect shared.contains(
+      "Odd: layer Dot #4\n    found present in\n      Active={active}, Count=3\n"
+    )
+
+    numbered = run_command("- -i impossible.json", input: pager(active, is_numbered: true)).stdout
+    expect numbered.contains("Missing: Active={active}, Count=4\n")
+    expect numbered.ends_with("\n1 finding in 1 component\n")
   })
 }
 
