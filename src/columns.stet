@@ -2,6 +2,7 @@
 // each child.
 import ./kit { Layer }
 import ./lineups { Lineups }
+import ./namesakes
 import ./occurrence { Occurrence, Spot, holds, is_at, layers_of, names, times_in }
 import ./pairing { Fit, Step, covers_both, lefts_in, rights_in }
 import ./profile { Profile }
@@ -13,10 +14,12 @@ pub data Column { layers: List<Occurrence> = [], profile: Profile = Profile() }
 
 fn Column.heading(self) -> Str { @layers[0].layer.name }
 
-fn Column.add(edit self, child: Occurrence, lineups: Lineups, may_be_guess: Bool) {
+fn headings_of(columns: [Column]) -> List<Text> { columns.map(column => copy column.heading()) }
+
+fn Column.add(edit self, child: Occurrence, lineups: Lineups, is_guess: Bool) {
   from child
 
-  @profile.add(child.layer, lineups, may_be_guess)
+  @profile.add(child.layer, lineups, is_guess)
   @layers.push(child)
 }
 
@@ -43,11 +46,10 @@ pub fn align(take rows: List<Row>) -> List<Column> {
     has_at_most(result, variant, (old rows).count(row => layers_of(row, variant) > 0))
   }
 
-  // The commonest rows go first, so that the odd ones are fitted to them. Of equally common
-  // ones, the longest series does, since only it shows what each of its items is like.
+  // The commonest rows go first, so that the odd ones are fitted to them.
   var counts = Map<List<Text>, Int>()
   for row in rows { counts.increment(names(row)) }
-  ranks = Map.of(counts.keys(), it => (it, (-counts[it], -repeats_in(it))))
+  ranks = Map.of(counts.keys(), it => (it, (-counts[it], -namesakes.series_length(it))))
   rows.sort_by(row => ranks[names(row)])
 
   lineups = Lineups(counts)
@@ -68,18 +70,6 @@ pub fn align(take rows: List<Row>) -> List<Column> {
   for edit column in columns { column.layers.sort_by(it => it.variant) }
 
   columns
-}
-
-// Counts the layers that carry on a series, such as "Dot Dot" or "Step Line Step Line".
-fn repeats_in(lineup: [Text]) -> Int {
-  var neighbors = Set<(Text, Text)>(), repeats = 0
-  for at in 1..lineup.size {
-    pair = (copy lineup[at - 1], copy lineup[at])
-    if pair.0 == pair.1 or neighbors.has(pair) { repeats += 1 }
-    neighbors.add(pair)
-  }
-
-  repeats
 }
 
 fn add_row(take columns: List<Column>, take row: Row, lineups: Lineups) -> List<Column> {
@@ -104,7 +94,7 @@ fn add_row(take columns: List<Column>, take row: Row, lineups: Lineups) -> List<
 
   steps = pair_up(columns, row, lineups)
   homes = find_homes(steps, columns, row, lineups)
-  lacked = vacant_headings(columns, homes)
+  is_guess = namesakes.find_guesses(headings_of(columns), homes)
   for child, home in homes {
     invariant every at, column in columns {
       every it in column.layers { holds(row, it) or holds((old columns)[at].layers, it) }
@@ -125,26 +115,10 @@ fn add_row(take columns: List<Column>, take row: Row, lineups: Lineups) -> List<
       }
     }
 
-    if home is some(column) {
-      may_be_guess = lacked.has(columns[column].heading())
-      columns[column].add(row[child], lineups, may_be_guess)
-    }
+    if home is some(column) { columns[column].add(row[child], lineups, is_guess[column]) }
   }
 
   with_new_columns(columns, steps, row, homes, lineups)
-}
-
-fn vacant_headings(columns: [Column], homes: [Size?]) -> Set<Text> {
-  var is_vacant = List.filled(columns.size, true), headings = Set<Text>()
-  for home in homes {
-    if home is some(column) { is_vacant[column] = false }
-  }
-
-  for at, column in columns {
-    if is_vacant[at] { headings.add(column.heading()) }
-  }
-
-  headings
 }
 
 // For each layer of the row, finds the column that it belongs in, if there is one yet.
@@ -266,7 +240,7 @@ fn with_new_columns(
       :right(child) => if homes[child] is none {
         earliest += place_among(merged[earliest..], row[child].layer.name, lineups)
         var column = Column {}
-        column.add(row[child], lineups, may_be_guess: false)
+        column.add(row[child], lineups, is_guess: false)
         merged.insert(earliest, column)
         earliest += 1
       }
@@ -290,39 +264,23 @@ fn place_among(columns: [Column], name: Str, lineups: Lineups) -> Size {
 fn pair_up(columns: [Column], row: [Occurrence], lineups: Lineups) -> List<Step> {
   claim covers_both(result, columns.size, row.size)
 
-  headings: List<Text> = columns.map(column => copy column.heading())
-  if headings == names(row) { return pairing.one_to_one(row.size) }
+  (headings, child_names) = (headings_of(columns), names(row))
+  if headings == child_names { return pairing.one_to_one(row.size) }
 
-  var surplus = Map<Text, Int>(), namesakes = Map<Text, Int>()
-  for child in row { surplus.increment(child.layer.name) }
-  for name in headings {
-    surplus.get_or_insert(name, 0) -= 1
-    namesakes.increment(name)
-  }
-
-  // Where nothing else tells, the first namesakes are paired, and the last ones are left over.
-  (column_turns, child_turns) = (namesakes_before(headings), namesakes_before(names(row)))
-  pairing.best_in_order(columns.size, row.size, (at, child) => {
-    column = columns[at]
-    heading = headings[at]
-    layer = row[child].layer
-    earliness = -column_turns[at] - child_turns[child]
-    if layer.name == heading {
-      return Fit { ..column.profile.fit(layer, lineups), names: 1, earliness }
+  of_columns = namesakes.standings(headings, child_names)
+  of_children = namesakes.standings(child_names, headings)
+  pairing.best_in_order(columns.size, row.size, (left, right) => {
+    (column, child) = (of_columns[left], of_children[right])
+    profile = columns[left].profile
+    layer = row[right].layer
+    earliness = -column.earlier - child.earlier
+    if child.name == column.name {
+      return Fit { ..profile.fit(layer, lineups), names: 1, earliness }
     }
 
-    may_be_renamed = surplus[layer.name] > 0
-      and surplus[heading] < 0
-      and column.profile.may_be(layer, namesakes[heading], lineups)
+    may_be_renamed =
+      child.is_spare and column.is_spare and profile.may_be(layer, column.count, lineups)
     if not may_be_renamed { return none }
-    Fit { ..column.profile.fit(layer, lineups), renames: 1, earliness }
-  })
-}
-
-fn namesakes_before(lineup: [Text]) -> List<Int> {
-  var seen = Map<Text, Int>()
-  lineup.map(name => {
-    seen.increment(name)
-    seen[name] - 1
+    Fit { ..profile.fit(layer, lineups), renames: 1, earliness }
   })
 }

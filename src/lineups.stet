@@ -1,4 +1,5 @@
 // The different lists of names that one layer's children have in the variants.
+import ./namesakes
 import ./sides { Sides, sides_by_name }
 
 // The names of a layer's neighbors.
@@ -29,19 +30,20 @@ pub fn Lineups.new(counts: Map<List<Text>, Int>) -> Lineups {
   // A name that only one lineup has can't stand between two that never appear together.
   sides = sides_by_name(all, by_name.keys().filter(name => by_name[name].size > 1))
   variants = all.map(lineup => counts[lineup])
-  varying = by_name.keys().filter(name => is_often_fewer(by_name[name], variants))
+  varying = by_name.keys().filter(name => {
+    namesakes.count_varies(variants_by_count(by_name[name], variants))
+  })
+
   Lineups { all, by_name, places, sides, of_varying_count: Set.of(varying) }
 }
 
 // Takes how many layers of one name each lineup has, and how many variants have each lineup.
-fn is_often_fewer(namesakes: Map<Size, Int>, variants: [Int]) -> Bool {
-  var variants_with = Map<Int, Int>()
-  for lineup, count in namesakes { variants_with.get_or_insert(count, 0) += variants[lineup] }
-  most = variants_with.keys().max() else panic("a lineup has the name")
-  variants_with.any((count, holders) => count < most and holders > 1)
+fn variants_by_count(counts: Map<Size, Int>, variants: [Int]) -> Map<Int, Int> {
+  var by_count = Map<Int, Int>()
+  for lineup, count in counts { by_count.get_or_insert(count, 0) += variants[lineup] }
+  by_count
 }
 
-// Several variants have equally few layers of this name, as when a choice sets the number of dots.
 pub fn Lineups.count_varies(self, name: Str) -> Bool { @of_varying_count.has(name) }
 
 pub fn Lineups.having(self, name: Str) -> read Map<Size, Int> { @by_name[name] }

@@ -26,8 +26,8 @@ pub type Profile {
 
 pub fn Profile.new() -> Profile { Profile {} }
 
-// A layer may have been put here by a guess, which mustn't become evidence for the next one.
-pub fn Profile.add(edit self, layer: Layer, lineups: Lineups, may_be_guess: Bool) {
+// A guess adds the layer's name and kind, but doesn't count it or its values.
+pub fn Profile.add(edit self, layer: Layer, lineups: Lineups, is_guess: Bool) {
   if not @has_name(layer.name) {
     @names.add(layer.name)
     @places.add_all(lineups.places_of(layer.name))
@@ -36,7 +36,7 @@ pub fn Profile.add(edit self, layer: Layer, lineups: Lineups, may_be_guess: Bool
   }
 
   @kinds.add(kind_of(layer))
-  if may_be_guess { return }
+  if is_guess { return }
 
   @variant_count += 1
   for property in layer.properties { @values.increment(property) }
@@ -47,18 +47,18 @@ fn Profile.has_name(self, name: Str) -> Bool { @names.has(name) }
 fn Profile.has_kind_of(self, layer: Layer) -> Bool { @kinds.has(kind_of(layer)) }
 
 // Whether the layer could be this one under another name, if it's in the right place.
-pub fn Profile.may_be(self, layer: Layer, namesakes: Int, lineups: Lineups) -> Bool {
+pub fn Profile.may_be(self, layer: Layer, columns_named: Int, lineups: Lineups) -> Bool {
   @has_kind_of(layer)
-    and not @appears_beside(layer.name, namesakes, lineups)
+    and not @appears_beside(layer.name, columns_named, lineups)
     and not @sides.oppose(lineups.sides_of(layer.name))
 }
 
 // A name can't be this layer's new name if some variant has it as well as this layer. Where
-// `namesakes` layers share a name, that's only certain of a variant that has them all.
-fn Profile.appears_beside(self, name: Str, namesakes: Int, lineups: Lineups) -> Bool {
+// `columns_named` layers share a name, that's only certain of a variant that has them all.
+fn Profile.appears_beside(self, name: Str, columns_named: Int, lineups: Lineups) -> Bool {
   is_own = @has_name(name)
   lineups.having(name).any((lineup, count) => {
-    (@names_in.get(lineup) else 0) - count * Int(is_own) >= namesakes
+    (@names_in.get(lineup) else 0) - count * Int(is_own) >= columns_named
   })
 }
 
@@ -73,7 +73,6 @@ pub fn Profile.fit_out_of_order(self, layer: Layer, lineups: Lineups) -> Fit? {
 
 // How well a layer fits, apart from its name. A value that was seen only once may be a slip, so it
 // loses a tie. Higher counts say no more, as they depend on how many variants make each choice.
-// In rows of several lengths, one sighting is as good as more: each dot may be active just once.
 pub fn Profile.fit(self, layer: Layer, lineups: Lineups) -> Fit {
   counts = layer.properties.filter_map(property => @values.get(property))
   confirmed = if lineups.count_varies(layer.name) { 0 } else { counts.count(count => count > 1) }
