@@ -46,13 +46,13 @@ pub fn align(take rows: List<Row>) -> List<Column> {
     has_at_most(result, variant, (old rows).count(row => layers_of(row, variant) > 0))
   }
 
-  // The commonest rows go first, so that the odd ones are fitted to them.
   var counts = Map<List<Text>, Int>()
   for row in rows { counts.increment(names(row)) }
-  ranks = Map.of(counts.keys(), it => (it, (-counts[it], -namesakes.series_length(it))))
-  rows.sort_by(row => ranks[names(row)])
-
   lineups = Lineups(counts)
+
+  // The commonest rows go first, so that the odd ones are fitted to them.
+  rows.sort_by(row => lineups.rank_of(names(row)))
+
   var columns = List<Column>()
   spec sorted = rows
   for at, row in take rows {

@@ -363,3 +363,9 @@ test "a layer that's on both sides of the label may be renamed on either" {
   expect matched("{left} | {left} | {right} | {right} | Left Label:type=T | Label:type=T Right")
     == "Icon=012345, Label=012345"
 }
+
+test "of equally common lineups, the first says where a new layer goes, and not a series" {
+  (dot, star) = ("Dot:type=D", "Star:type=S")
+  expect matched("{dot} {dot} {dot} | {star} {star} {star} | {star} {dot} | {dot} {star} {star}")
+    == "Star=123, Star #2=13, Star #3=1, Dot=023, Dot #2=0, Dot #3=0"
+}

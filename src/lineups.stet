@@ -5,9 +5,16 @@ import ./sides { Sides, sides_by_name }
 // The names of a layer's neighbors.
 pub data Place { previous: Text?, next: Text? }
 
+// A lower rank comes first. Both fields are negated counts: of the variants that have the lineup,
+// and of the layers in its series.
+pub data Rank { rarity: Int, brevity: Int }
+
+Rank is Ordered
+
 // `all` has the commonest first. `by_name` has the position of each lineup that has a name, and how
 // often it has it.
 pub type Lineups {
+  ranks: Map<List<Text>, Rank>,
   all: List<List<Text>>,
   by_name: Map<Text, Map<Size, Int>>,
   places: Map<Text, Set<Place>>,
@@ -17,7 +24,13 @@ pub type Lineups {
 
 // Takes the number of variants that have each lineup.
 pub fn Lineups.new(counts: Map<List<Text>, Int>) -> Lineups {
-  all = counts.keys().sorted_by(lineup => -counts[lineup])
+  ranks = Map.of(counts.keys(), lineup => {
+    (lineup, Rank { rarity: -counts[lineup], brevity: -namesakes.series_length(lineup) })
+  })
+
+  // A series shows what its items are like, but says no more than another lineup about the order of
+  // two names. So in `all`, equally common ones keep the variants' order.
+  all = ranks.keys().sorted_by(lineup => ranks[lineup].rarity)
   var by_name = Map<Text, Map<Size, Int>>(), places = Map<Text, Set<Place>>()
   for position, lineup in all {
     for at, name in lineup {
@@ -34,7 +47,7 @@ pub fn Lineups.new(counts: Map<List<Text>, Int>) -> Lineups {
     namesakes.count_varies(variants_by_count(by_name[name], variants))
   })
 
-  Lineups { all, by_name, places, sides, of_varying_count: Set.of(varying) }
+  Lineups { ranks, all, by_name, places, sides, of_varying_count: Set.of(varying) }
 }
 
 // Takes how many layers of one name each lineup has, and how many variants have each lineup.
@@ -43,6 +56,8 @@ fn variants_by_count(counts: Map<Size, Int>, variants: [Int]) -> Map<Int, Int> {
   for lineup, count in counts { by_count.get_or_insert(count, 0) += variants[lineup] }
   by_count
 }
+
+pub fn Lineups.rank_of(self, lineup: [Text]) -> Rank { @ranks[lineup] }
 
 pub fn Lineups.count_varies(self, name: Str) -> Bool { @of_varying_count.has(name) }
 
