@@ -1,10 +1,11 @@
 // Lines up the children of one layer as in a table, with a row for each variant and a column for
-// each child.
+// each child. fit.stet says which column a layer belongs in.
+import ./fit { Fit, fit_in_order, fit_out_of_order }
 import ./kit { Layer }
 import ./lineups { Lineups }
 import ./namesakes
 import ./occurrence { Occurrence, Spot, holds, is_at, layers_of, names, times_in }
-import ./pairing { Fit, Step, covers_both, lefts_in, rights_in }
+import ./pairing { Step, covers_both, lefts_in, rights_in }
 import ./profile { Profile }
 
 pub type Row = List<Occurrence>
@@ -172,8 +173,8 @@ fn best_vacancy(vacancies: [Size], columns: [Column], layer: Layer, lineups: Lin
 
   var best: (Size, Fit)? = none
   for at, column in vacancies {
-    fit = columns[column].profile.fit_out_of_order(layer, lineups) else continue
-    if best is not some((_, best_fit)) or fit > best_fit { best = (at, fit) }
+    own_fit = fit_out_of_order(layer, columns[column].profile, lineups) else continue
+    if best is not some((_, best_fit)) or own_fit > best_fit { best = (at, own_fit) }
   }
 
   best.map(it => it.0)
@@ -259,8 +260,7 @@ fn place_among(columns: [Column], name: Str, lineups: Lineups) -> Size {
   columns.find_where(column => follows.get(column.heading()) == true) else columns.size
 }
 
-// Pairs columns with a row's layers, in order. A layer may pair with a column of another name only
-// if there aren't enough columns of its name, and there aren't enough layers of the column's.
+// Pairs columns with a row's layers, in order.
 fn pair_up(columns: [Column], row: [Occurrence], lineups: Lineups) -> List<Step> {
   claim covers_both(result, columns.size, row.size)
 
@@ -269,18 +269,7 @@ fn pair_up(columns: [Column], row: [Occurrence], lineups: Lineups) -> List<Step>
 
   of_columns = namesakes.standings(headings, child_names)
   of_children = namesakes.standings(child_names, headings)
-  pairing.best_in_order(columns.size, row.size, (left, right) => {
-    (column, child) = (of_columns[left], of_children[right])
-    profile = columns[left].profile
-    layer = row[right].layer
-    earliness = -column.earlier - child.earlier
-    if child.name == column.name {
-      return Fit { ..profile.fit(layer, lineups), names: 1, earliness }
-    }
-
-    may_be_renamed =
-      child.is_spare and column.is_spare and profile.may_be(layer, column.count, lineups)
-    if not may_be_renamed { return none }
-    Fit { ..profile.fit(layer, lineups), renames: 1, earliness }
+  pairing.best_in_order(columns.size, row.size, (at, child) => {
+    fit_in_order(row[child].layer, of_children[child], columns[at].profile, of_columns[at], lineups)
   })
 }

@@ -369,3 +369,16 @@ test "of equally common lineups, the first says where a new layer goes, and not 
   expect matched("{dot} {dot} {dot} | {star} {star} {star} | {star} {dot} | {dot} {star} {star}")
     == "Star=123, Star #2=13, Star #3=1, Dot=023, Dot #2=0, Dot #3=0"
 }
+
+// A has had the new layer's two values once, and B three times. `extra` more variants have only A.
+fn home_of_new_layer(extra: Size) -> Text {
+  (usual, slipped) = ("A:x=1:y=1 B:x=2:y=2 | ", "A:x=2:y=2 B:x=2:y=2 | ")
+  variants = usual + usual + slipped + "A:x=1:y=1 | ".repeat(extra) + "New:x=2:y=2"
+  slots = match_layers(variants.split('|').map(words => variant_of(words)))
+  slots[slot_of(slots, variant: 3 + extra, position: 1)].path[0]
+}
+
+test "confirmed values and a commoner layer can each outweigh the other" {
+  expect home_of_new_layer(extra: 1) == "B"
+  expect home_of_new_layer(extra: 3) == "A"
+}

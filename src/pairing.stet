@@ -1,29 +1,6 @@
 // Pairs the items of two lists without changing their order. A plain diff won't do for layers: if
 // the first of three named "Dot" is renamed, it slides the other two along by one.
-
-// How well a pair of layers fits, or the sum for several pairs. Earlier fields count first.
-// `earliness` is lower for each namesake that comes before either layer.
-pub data Fit {
-  names: Int = 0,
-  renames: Int = 0,
-  kinds: Int = 0,
-  likeness: Int = 0,
-  popularity: Int = 0,
-  earliness: Int = 0,
-}
-
-Fit is Ordered
-
-fn Fit.plus(self, other: Fit) -> Fit {
-  Fit {
-    names: @names + other.names,
-    renames: @renames + other.renames,
-    kinds: @kinds + other.kinds,
-    likeness: @likeness + other.likeness,
-    popularity: @popularity + other.popularity,
-    earliness: @earliness + other.earliness,
-  }
-}
+import ./fit { Fit }
 
 // A pair, or an item that's left over, by position.
 pub type Step = both(left: Size, right: Size) | left(Size) | right(Size)
@@ -58,8 +35,12 @@ pub fn one_to_one(size: Size) -> List<Step> {
   steps
 }
 
-// Covers both lists, with the best total fit. `fit` returns none for items that can't be paired.
-pub fn best_in_order(left_size: Size, right_size: Size, fit: fn(Size, Size) -> Fit?) -> List<Step> {
+// Covers both lists, with the best total fit. `fit_of` returns none for items that can't be paired.
+pub fn best_in_order(
+  left_size: Size,
+  right_size: Size,
+  fit_of: fn(Size, Size) -> Fit?,
+) -> List<Step> {
   claim covers_both(result, left_size, right_size)
 
   // best[i][j] is the best total for the left items from i on, and the right items from j on.
@@ -69,7 +50,7 @@ pub fn best_in_order(left_size: Size, right_size: Size, fit: fn(Size, Size) -> F
 
     for j in reverse 0..right_size {
       best[i][j] = max(best[i + 1][j], best[i][j + 1])
-      if fit(i, j) is some(pair) { best[i][j] = max(best[i][j], pair.plus(best[i + 1][j + 1])) }
+      if fit_of(i, j) is some(pair) { best[i][j] = max(best[i][j], pair.plus(best[i + 1][j + 1])) }
     }
   }
 
@@ -98,5 +79,5 @@ pub fn best_in_order(left_size: Size, right_size: Size, fit: fn(Size, Size) -> F
 spec fn has_empty_edges(best: [List<Fit>], left_size: Size, right_size: Size) -> Bool {
   best.size == left_size + 1
     and (every row in best { row.size == right_size + 1 and row[right_size] == Fit {} })
-    and every fit in best[left_size] { fit == Fit {} }
+    and every it in best[left_size] { it == Fit {} }
 }

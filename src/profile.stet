@@ -2,7 +2,6 @@
 // any choice may govern a layer's kind or its properties.
 import ./kit { Layer, Property }
 import ./lineups { Lineups, Place }
-import ./pairing { Fit }
 import ./sides { Sides }
 
 // A spinner in an icon's place is an instance of another component, and not a renamed icon.
@@ -15,7 +14,7 @@ fn kind_of(layer: Layer) -> Kind {
 // `values` counts the variants that have each, and `names_in` how often each lineup has these
 // names.
 pub type Profile {
-  variant_count: Int = 0,
+  pub readonly variant_count: Int = 0,
   names: Set<Text> = Set(),
   names_in: Map<Size, Int> = Map(),
   places: Set<Place> = Set(),
@@ -42,43 +41,38 @@ pub fn Profile.add(edit self, layer: Layer, lineups: Lineups, is_guess: Bool) {
   for property in layer.properties { @values.increment(property) }
 }
 
-fn Profile.has_name(self, name: Str) -> Bool { @names.has(name) }
+pub fn Profile.has_name(self, name: Str) -> Bool { @names.has(name) }
 
-fn Profile.has_kind_of(self, layer: Layer) -> Bool { @kinds.has(kind_of(layer)) }
+pub fn Profile.has_kind_of(self, layer: Layer) -> Bool { @kinds.has(kind_of(layer)) }
 
-// Whether the layer could be this one under another name, if it's in the right place.
-pub fn Profile.may_be(self, layer: Layer, columns_named: Int, lineups: Lineups) -> Bool {
-  @has_kind_of(layer)
-    and not @appears_beside(layer.name, columns_named, lineups)
-    and not @sides.oppose(lineups.sides_of(layer.name))
+// For each of the layer's values that this one has had, says how often it has.
+pub fn Profile.sightings_of(self, layer: Layer) -> List<Int> {
+  layer.properties.filter_map(property => @values.get(property))
 }
 
-// A name can't be this layer's new name if some variant has it as well as this layer. Where
-// `columns_named` layers share a name, that's only certain of a variant that has them all.
-fn Profile.appears_beside(self, name: Str, columns_named: Int, lineups: Lineups) -> Bool {
+// This layer and the name have been between the same neighbors.
+pub fn Profile.has_place_of(self, name: Str, lineups: Lineups) -> Bool {
+  @places.has_any(lineups.places_of(name))
+}
+
+// This layer and the name keep to opposite sides of a third.
+pub fn Profile.is_opposite(self, name: Str, lineups: Lineups) -> Bool {
+  @sides.oppose(lineups.sides_of(name))
+}
+
+// Some variant has the name, as well as a layer with one of this one's other names.
+pub fn Profile.appears_beside(self, name: Str, lineups: Lineups) -> Bool {
+  @any_beside(name, lineups, others => others > 0)
+}
+
+// Some variant has the name, as well as enough such layers to fill this many columns.
+pub fn Profile.all_appear_beside(self, name: Str, column_count: Int, lineups: Lineups) -> Bool {
+  @any_beside(name, lineups, others => others >= column_count)
+}
+
+fn Profile.any_beside(self, name: Str, lineups: Lineups, is_enough: fn(Int) -> Bool) -> Bool {
   is_own = @has_name(name)
   lineups.having(name).any((lineup, count) => {
-    (@names_in.get(lineup) else 0) - count * Int(is_own) >= columns_named
+    is_enough((@names_in.get(lineup) else 0) - count * Int(is_own))
   })
-}
-
-// How well a layer fits that's out of the usual order. It has moved if it has one of these names.
-// It may also be renamed, since a choice can govern the order, as by putting the icon on the right.
-pub fn Profile.fit_out_of_order(self, layer: Layer, lineups: Lineups) -> Fit? {
-  if @has_name(layer.name) { return Fit { ..@fit(layer, lineups), names: 1 } }
-
-  is_renamed = @places.has_any(lineups.places_of(layer.name)) and @may_be(layer, 1, lineups)
-  if is_renamed { Fit { ..@fit(layer, lineups), renames: 1 } } else { none }
-}
-
-// How well a layer fits, apart from its name. A value that was seen only once may be a slip, so it
-// loses a tie. Higher counts say no more, as they depend on how many variants make each choice.
-pub fn Profile.fit(self, layer: Layer, lineups: Lineups) -> Fit {
-  counts = layer.properties.filter_map(property => @values.get(property))
-  confirmed = if lineups.count_varies(layer.name) { 0 } else { counts.count(count => count > 1) }
-  Fit {
-    kinds: Int(@has_kind_of(layer)),
-    likeness: counts.size,
-    popularity: @variant_count + confirmed,
-  }
 }
