@@ -132,7 +132,7 @@ spec fn agree_but_for(hidden: [Observation], members: [Observation], tolerance: 
 pub fn Verdict.new(group: Group, exceptions: [Exception], tolerance: Tolerance) -> Verdict {
   // An Odd finding loses just its noise and its covered variants, and goes if nobody is left.
   claim if group.expected is some(expected) {
-    off = group.blamed().filter(it => not tolerance.equates(it.value, expected))
+    off = group.dissenters().filter(it => not tolerance.equates(it.value, expected))
     result.blamed == off.filter(it => not is_covered(it, exceptions))
       and result.hidden == off.filter(it => is_covered(it, exceptions))
       and result.is_reported == (result.blamed.size > 0)
@@ -151,7 +151,7 @@ pub fn Verdict.new(group: Group, exceptions: [Exception], tolerance: Tolerance) 
   }
 
   // Whatever is accepted, nobody new is blamed, and nobody else is let off but for noise.
-  claim every it in result.blamed { group.blamed().has(it) }
+  claim every it in result.blamed { group.dissenters().has(it) }
   claim if group.expected is some(expected) {
     every it in group.members {
       tolerance.are_same(it.value, expected)
@@ -173,12 +173,12 @@ pub fn Verdict.new(group: Group, exceptions: [Exception], tolerance: Tolerance) 
   // With nothing accepted and no tolerance, each disagreement is reported in full.
   claim if exceptions.is_empty() { result.hidden.is_empty() }
   claim if exceptions.is_empty() and tolerance.is_exact() {
-    result.is_reported == not group.is_unanimous() and result.blamed == group.blamed()
+    result.is_reported == not group.is_unanimous() and result.blamed == group.dissenters()
   }
 
   expected = group.expected else return judge_split(group.members, exceptions, tolerance)
 
-  odd = group.blamed().filter(it => not tolerance.equates(it.value, expected))
+  odd = group.dissenters().filter(it => not tolerance.equates(it.value, expected))
   blamed = odd.filter(it => not is_covered(it, exceptions))
   hidden = odd.filter(it => is_covered(it, exceptions))
   Verdict { is_reported: not blamed.is_empty(), blamed, hidden }

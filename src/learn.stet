@@ -63,12 +63,12 @@ pub fn governing_axes(observations: [Observation]) -> List<Size> {
   axes
 }
 
-// Finds an axis with a choice that most variants would be blamed for making. It's never one of
-// `axes`, since the blamed are a minority of each group.
+// Finds an axis with a choice whose variants mostly dissent. It's never one of `axes`, since the
+// dissenters are a minority of each group.
 fn overlooked_axis(axes: [Size], observations: [Observation]) -> Size? {
   totals = count_choices(observations)
-  blamed = count_choices(Rule(axes, observations).groups.flat_map(group => group.blamed()))
-  suspects = blamed.filter_map((pick, count) => {
+  dissent = count_choices(Rule(axes, observations).groups.flat_map(group => group.dissenters()))
+  suspects = dissent.filter_map((pick, count) => {
     if count >= fewest_for_a_rule and 2 * count > totals[pick] { (-count, pick.axis) } else { none }
   })
 

@@ -129,7 +129,7 @@ test "a choice never has most of its variants blamed, unless that's one or two" 
   seed: u32,
 ) {
   observations = random_observations(axis_count, seed)
-  blamed = Rule(governing_axes(observations), observations).groups.flat_map(it => it.blamed())
+  blamed = Rule(governing_axes(observations), observations).groups.flat_map(it => it.dissenters())
   for odd in blamed {
     for axis, choice in odd.combination {
       count = blamed.count(it => it.combination[axis] == choice)

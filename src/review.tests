@@ -1,20 +1,22 @@
 import ./samples { button, remove_label, rename_label, set_padding }
 
-fn blamed_in(component: Component) -> List<Text> {
-  var blamed = List<Text>()
+fn dissent_in(component: Component) -> List<Text> {
+  var dissent = List<Text>()
   for pattern in Review(component, []).patterns {
     for group in pattern.rule.groups {
-      for odd in group.blamed() { blamed.push("{pattern.subject.aspect} of {odd.combination}") }
+      for odd in group.dissenters() {
+        dissent.push("{pattern.subject.aspect} of {odd.combination}")
+      }
     }
   }
 
-  blamed
+  dissent
 }
 
 test "each property gets its own axes" {
   expect Review(button(), []).patterns.map(it => "{it.subject.aspect} {it.rule.axes}")
     == [`property("padding") [0]`, "presence []", "name []", `property("opacity") [1]`]
-  expect blamed_in(button()).is_empty()
+  expect dissent_in(button()).is_empty()
 }
 
 test "each slip is blamed once, on its own variant" {
@@ -22,7 +24,7 @@ test "each slip is blamed once, on its own variant" {
   set_padding(edit component.variants[0], "12")
   remove_label(edit component.variants[4])
   rename_label(edit component.variants[8], "Text")
-  expect blamed_in(component)
+  expect dissent_in(component)
     == [`property("padding") of [2, 2]`, "presence of [1, 0]", "name of [0, 1]"]
 }
 
@@ -33,6 +35,6 @@ test "a choice may govern whether a layer is there, but not its name" {
     rename_label(edit renamed.variants[at], "Text")
   }
 
-  expect blamed_in(without).is_empty()
-  expect blamed_in(renamed) == ["name of [2, 0]", "name of [2, 1]", "name of [2, 2]"]
+  expect dissent_in(without).is_empty()
+  expect dissent_in(renamed) == ["name of [2, 0]", "name of [2, 1]", "name of [2, 2]"]
 }

@@ -40,12 +40,13 @@ pub fn Group.siblings(self) -> List<Observation> {
   @members.filter(member => member.value == expected)
 }
 
-pub fn Group.blamed(self) -> List<Observation> {
+// The members that differ from the expected value. A Verdict says which of them are blamed.
+pub fn Group.dissenters(self) -> List<Observation> {
   claim every member in @members {
     result.has(member) == (@expected is not none and @expected != member.value)
   }
 
-  // Nobody is blamed for a value that half of the group has, as in a tie.
+  // A value that half of the group has, as in a tie, is never dissent.
   claim every odd in result {
     @members.has(odd) and 2 * share(@members, odd.value) < @members.size
   }

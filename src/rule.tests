@@ -14,12 +14,12 @@ test "a variant is compared only with those that share its governing choices" {
   groups = by_first_axis("aab bbb")
   expect groups[0].expected == Value.json("a")
   expect "{groups[0].siblings().map(it => it.combination)}" == "[[0, 0], [0, 1]]"
-  expect "{groups[0].blamed().map(it => it.combination)}" == "[[0, 2]]"
+  expect "{groups[0].dissenters().map(it => it.combination)}" == "[[0, 2]]"
   expect groups.map(group => group.is_unanimous()) == [false, true]
 }
 
 test "without a majority, nothing is expected and nobody is blamed" {
   groups = by_first_axis(each("ab", "aabb", "aabc", "abc"))
   expect groups[0].expected is none and not groups[0].is_unanimous()
-  expect groups[0].blamed().is_empty() and groups[0].siblings().is_empty()
+  expect groups[0].dissenters().is_empty() and groups[0].siblings().is_empty()
 }
