@@ -1,6 +1,6 @@
 // Turns a review into findings, each with its evidence.
 import json
-import ./acceptance { Acceptance, Verdict, exceptions_for }
+import ./acceptance { Acceptance, exceptions_for }
 import ./forecast { Forecast }
 import ./grid { Axis }
 import ./patterns { Subject }
@@ -8,6 +8,7 @@ import ./review { Review }
 import ./rule { Group, Observation }
 import ./selection { Pick }
 import ./tolerance { Tolerance }
+import ./verdict { Verdict }
 import ./wording {
   combination_text, list_text, selection_text, subject_text, value_text, value_text_among,
 }
