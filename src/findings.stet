@@ -1,14 +1,11 @@
-// Turns a review into findings, each with its evidence.
+// Turns a review and its disputes into findings, each with its evidence.
 import json
-import ./acceptance { Acceptance, exceptions_for }
+import ./disputes { Dispute }
 import ./forecast { Forecast }
 import ./grid { Axis }
-import ./patterns { Subject }
 import ./review { Review }
 import ./rule { Group, Observation }
 import ./selection { Pick }
-import ./tolerance { Tolerance }
-import ./verdict { Verdict }
 import ./wording {
   combination_text, list_text, selection_text, subject_text, value_text, value_text_among,
 }
@@ -24,12 +21,7 @@ pub data Finding { title: Text, parts: List<Part>, details: List<Part> = [] }
 pub data Part { heading: Text, items: List<Text> = [] }
 
 // Findings are passed on one at a time, since each may name most of the variants.
-pub fn each_finding(
-  review: Review,
-  acceptances: [Acceptance],
-  tolerance: Tolerance,
-  found: fn(Finding),
-) {
+pub fn each_finding(review: Review, disputes: [Dispute], found: fn(Finding)) {
   if not review.misnamed.is_empty() { found(misnamed(review)) }
   for duplicate in review.duplicates {
     found(Finding {
@@ -38,15 +30,8 @@ pub fn each_finding(
     })
   }
 
-  for pattern in review.patterns {
-    exceptions = exceptions_for(acceptances, review.topic(pattern.subject), review.axes)
-    for group in pattern.rule.groups {
-      if group.is_unanimous() { continue }
-      verdict = Verdict(group, exceptions, tolerance)
-      if verdict.is_reported {
-        found(disagreement(review.axes, pattern.subject, group, verdict.blamed))
-      }
-    }
+  for dispute in disputes {
+    if dispute.verdict.is_reported { found(disagreement(review.axes, dispute)) }
   }
 
   // Without axes there is no combination to name.
@@ -57,41 +42,19 @@ pub fn each_finding(
   }
 }
 
-// `lines` has one for each variant that was hidden, and `used` has the acceptances that hid them.
-pub data Accepted { lines: List<Text>, used: Set<Acceptance> }
-
-pub fn Accepted.new(review: Review, acceptances: [Acceptance], tolerance: Tolerance) -> Accepted {
-  var lines = List<Text>(), used = Set<Acceptance>()
-  for pattern in review.patterns {
-    topic = review.topic(pattern.subject)
-    exceptions = exceptions_for(acceptances, topic, review.axes)
-    if exceptions.is_empty() { continue }
-    for group in pattern.rule.groups {
-      hidden = Verdict(group, exceptions, tolerance).hidden
-      if hidden.is_empty() { continue }
-      lines.append(accepted_lines(review.axes, topic.subject, hidden, values_in(group)))
-      for it in exceptions {
-        if hidden.any(member => it.covers(member)) { used.add(it.acceptance) }
-      }
+// Has a line for each variant that was hidden.
+pub fn accepted_lines(axes: [Axis], disputes: [Dispute]) -> List<Text> {
+  var lines = List<Text>()
+  for dispute in disputes {
+    if dispute.verdict.hidden.is_empty() { continue }
+    (subject, values) = (subject_text(dispute.subject), values_in(dispute.group))
+    for value, holders in dispute.verdict.hidden.group_by(it => it.value) {
+      text = value_text_among(value, values)
+      for name in names(axes, holders) { lines.push("{subject}: {text} in {name}") }
     }
   }
 
-  Accepted { lines: lines.sorted(), used }
-}
-
-fn accepted_lines(
-  axes: [Axis],
-  subject: Str,
-  hidden: [Observation],
-  values: [rule.Value],
-) -> List<Text> {
-  var lines = List<Text>()
-  for value, holders in hidden.group_by(it => it.value) {
-    text = value_text_among(value, values)
-    for name in names(axes, holders) { lines.push("{subject}: {text} in {name}") }
-  }
-
-  lines
+  lines.sorted()
 }
 
 fn misnamed(review: Review) -> Finding {
@@ -113,15 +76,17 @@ fn misnamed(review: Review) -> Finding {
   Finding { title: "Misnamed: {variant_count(review.misnamed.size)}", parts: [names, expected] }
 }
 
-fn disagreement(axes: [Axis], subject: Subject, group: Group, blamed: [Observation]) -> Finding {
+fn disagreement(axes: [Axis], dispute: Dispute) -> Finding {
+  group = dispute.group
+  subject = subject_text(dispute.subject)
   values = values_in(group)
   whole = comparable(axes, group.members.size, group.scope)
   expected = group.expected else {
-    verdict = Part { heading: "no value is expected, since none has a majority of {whole}" }
+    no_majority = Part { heading: "no value is expected, since none has a majority of {whole}" }
 
     return Finding {
-      title: "Split: {subject_text(subject)}",
-      parts: found_values(axes, group.members, values) + [verdict],
+      title: "Split: {subject}",
+      parts: found_values(axes, group.members, values) + [no_majority],
     }
   }
 
@@ -133,8 +98,8 @@ fn disagreement(axes: [Axis], subject: Subject, group: Group, blamed: [Observati
   }
 
   Finding {
-    title: "Odd: {subject_text(subject)}",
-    parts: found_values(axes, blamed, values) + [support],
+    title: "Odd: {subject}",
+    parts: found_values(axes, dispute.verdict.blamed, values) + [support],
   }
 }
 

@@ -1,5 +1,6 @@
 // Holds the findings, as they're worded, against the rules in NOTES.md, on generated kits.
 import random
+import ./disputes { find_disputes }
 import ./impossible { Declaration }
 import ./kit { Component, Layer, Property, Variant }
 
@@ -26,12 +27,8 @@ fn variant_of(name: Str, padding: Str, child: Str = "Label") -> Variant {
 
 fn findings_of(variants: [Variant], declarations: [Declaration]) -> List<Finding> {
   var findings = List<Finding>()
-  each_finding(
-    Review(Component { name: "Tag", variants }, declarations),
-    [],
-    Tolerance.exact(),
-    it => findings.push(it),
-  )
+  review = Review(Component { name: "Tag", variants }, declarations)
+  each_finding(review, find_disputes(review, []), it => findings.push(it))
   findings
 }
 

@@ -111,7 +111,7 @@ fn run(options: Options) -> u8 {
   for declaration in declarations { warn_if_unused(declaration, reviews) }
   warn_of_unused_rules(rules.stated, reviews)
 
-  report = Report(reviews, options.all, rules.acceptances, options.tolerance)
+  report = Report(reviews, options.all, rules.acceptances)
   warn_of_unused_acceptances(rules.acceptances, report)
   io.write_stdout(report.text) catch e { fail Failure { message: "the report is incomplete: {e}" } }
   if report.finding_count == 0 { 0 } else { 1 }

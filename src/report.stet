@@ -1,9 +1,9 @@
 // Lays out what was learned and found, for a terminal.
 import printf
 import ./acceptance { Acceptance }
-import ./findings { Accepted, Part, each_finding, variant_count }
+import ./disputes { find_disputes }
+import ./findings { Part, accepted_lines, each_finding, variant_count }
 import ./review { Review }
-import ./tolerance { Tolerance }
 import ./wording { list_text, subject_text }
 
 // How many items of a list are shown, unless the reader asks for them all.
@@ -16,31 +16,28 @@ pub type Report {
   pub readonly used: Set<Acceptance> = Set(),  // the acceptances that hid something
 }
 
-pub fn Report.new(
-  reviews: [Review],
-  shows_all: Bool,
-  acceptances: [Acceptance] = [],
-  tolerance: Tolerance = Tolerance.exact(),
-) -> Report {
+pub fn Report.new(reviews: [Review], shows_all: Bool, acceptances: [Acceptance] = []) -> Report {
   var report = Report { shows_all }
-  for review in reviews { report.add_review(review, acceptances, tolerance) }
+  for review in reviews { report.add_review(review, acceptances) }
   count = report.finding_count.with_noun("finding", "findings")
   report.add_line("{count} in {reviews.size.with_noun("component", "components")}")
   report
 }
 
-fn Report.add_review(edit self, review: Review, acceptances: [Acceptance], tolerance: Tolerance) {
+fn Report.add_review(edit self, review: Review, acceptances: [Acceptance]) {
+  disputes = find_disputes(review, acceptances)
+  for dispute in disputes { @used.extend(dispute.used) }
+
   @add_line("{review.component}: {variant_count(review.drawn.size + review.misnamed.size)}")
   for part in rule_parts(review) { @add_part("  ", part) }
-  accepted = Accepted(review, acceptances, tolerance)
-  @used.add_all(accepted.used)
-  if not accepted.lines.is_empty() {
-    @add_part("  ", Part { heading: "Accepted", items: accepted.lines })
+  accepted = accepted_lines(review.axes, disputes)
+  if not accepted.is_empty() {
+    @add_part("  ", Part { heading: "Accepted", items: accepted })
   }
 
   @add_line("")
 
-  each_finding(review, acceptances, tolerance, finding => {
+  each_finding(review, disputes, finding => {
     @finding_count += 1
     @add_line("  {finding.title}")
     for part in finding.parts { @add_part("    ", part) }

@@ -12,9 +12,11 @@ import ./stated { Stated, Topic, are_as_stated, has_rule, stated_axes }
 import ./tolerance { Tolerance }
 import ./wording { subject_text }
 
-// All that was learned and found. The report is written from this alone.
+// What was learned and found, before anything is accepted. Its groups are still to be judged, with
+// the tolerance that it was learned with.
 pub data Review {
   component: Text,
+  tolerance: Tolerance,
   axes: List<Axis>,
   drawn: List<Combination>,
   misnamed: List<Text>,
@@ -61,7 +63,7 @@ pub fn Review.new(
   stated: Stated = Map(),
   tolerance: Tolerance = Tolerance.exact(),
 ) -> Review {
-  claim result.component == component.name
+  claim result.component == component.name and result.tolerance == tolerance
   claim follow_majority(result.axes.map(axis => axis.name), component.variants)
   claim are_distinct(result.axes) and are_all_used(result.axes, component.variants)
   claim accounts_for(result, component.variants)
@@ -148,6 +150,7 @@ fn review_in_order(
   impossible = selections_in(declarations, component, grid.axes)
   Review {
     component,
+    tolerance,
     axes: grid.axes,
     drawn,
     misnamed: grid.misnamed,

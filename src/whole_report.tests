@@ -148,7 +148,7 @@ fn report_on(kit: [Sketch], files: [Text] = [], margin: Int = 0) -> Report {
   tolerance = Tolerance.read("{margin}") else panic("the margin is a plain decimal")
   reviews =
     export.read_components(export_of(kit)).map(it => Review(it, [], rules.stated, tolerance))
-  Report(reviews, shows_all: true, rules.acceptances, tolerance)
+  Report(reviews, shows_all: true, rules.acceptances)
 }
 
 // Reads the full report's findings back, by their indents.
