@@ -22,7 +22,6 @@ pub data Review {
   misnamed: List<Text>,
   duplicates: List<Duplicate>,
   patterns: List<Pattern>,
-  impossible: List<Selection>,
   gaps: List<Selection>,
 }
 
@@ -67,6 +66,7 @@ pub fn Review.new(
   claim follow_majority(result.axes.map(axis => axis.name), component.variants)
   claim are_distinct(result.axes) and are_all_used(result.axes, component.variants)
   claim accounts_for(result, component.variants)
+  claim every it in result.drawn { is_drawn(component.variants, result.axes, it) }
   claim lists_all_gaps(result, component.variants, declarations)
 
   // The patterns are those of the variants that went in, each under the choices in its name.
@@ -79,13 +79,6 @@ pub fn Review.new(
     topic = result.topic(it.subject)
     it.is_stated == has_rule(stated, topic, result.axes)
       and (not it.is_stated or are_as_stated(it.rule.axes, stated, topic, result.axes))
-  }
-
-  // What's missing is all that's neither drawn nor declared impossible, and nothing else.
-  claim every it: Combination {
-    if is_on(result.axes, it) {
-      any_covers(result.gaps, it) == not (result.drawn.has(it) or any_covers(result.impossible, it))
-    }
   }
 
   review_in_order(
@@ -158,7 +151,6 @@ fn review_in_order(
     patterns: find_patterns(grid.placed, tolerance, subject => {
       stated_axes(stated, Topic { component, subject: subject_text(subject) }, grid.axes)
     }),
-    impossible,
     gaps: find_gaps(grid.axes, drawn, impossible),
   }
 }
