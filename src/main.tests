@@ -1,11 +1,6 @@
 // These tests run the real main on a simulated machine.
 import server/scenarios { CommandResult, run_command, start_command, write_file }
-
-fn with_tool(scene: fn()) { scenarios.run(main, autostart: false, scene) }
-
-fn refusal(message: Str) -> CommandResult {
-  CommandResult { exit_code: 2, stderr: "odd-button-out: {message}\n" }
-}
+import ./command { refusal, with_tool }
 
 test "a kit is read from standard input" with scenarios {
   source = `{"type":"COMPONENT_SET","name":"Tag","children":[{"name":"Size=S"}]}`

@@ -1,8 +1,6 @@
 // These tests run the real main on kits whose layers could be taken for one another.
 import server/scenarios { run_command, write_file }
-import ./main as tool
-
-fn with_tool(scene: fn()) { scenarios.run(tool.main, autostart: false, scene) }
+import ./command { with_tool }
 
 fn variant(name: Str, layers: [Text]) -> Text {
   "\{\"name\":\"{name}\",\"children\":[{layers.join(",")}]}"

@@ -1,9 +1,7 @@
 // These tests run the real main with --rules, on a simulated machine.
 import json
-import server/scenarios { CommandResult, run_command, write_file }
-import ./main as tool
-
-fn with_tool(scene: fn()) { scenarios.run(tool.main, autostart: false, scene) }
+import server/scenarios { run_command }
+import ./command { refusal, run_with, with_tool }
 
 // Each variant is its name, and the rest of its members.
 fn button(variants: [(Text, Text)]) -> Text {
@@ -24,18 +22,6 @@ fn grid(sizes: Str, states: Str, members: fn(Size, Size) -> Text?) -> Text {
 }
 
 fn padding(value: Int) -> Text { "\"padding\":{value}" }
-
-// Each of the rules is a file of its own.
-fn run_with(kit: Str, rules: [Str], flag: Str = "--rules") -> CommandResult {
-  var arguments = "kit.json"
-  write_file("kit.json", kit)
-  for at, source in rules {
-    write_file("{at}.json", source)
-    arguments.add(" {flag} {at}.json")
-  }
-
-  run_command(arguments)
-}
 
 const padding_by_size = `{"Button": {"depends": {"padding": ["Size"]}}}`
 
@@ -121,7 +107,8 @@ test "two layers that take turns may be stated to be named by the state" with sc
   })
 
   with_tool(() => {
-    outcome = run_with(kit, [`{"Button": {"depends": {"name of layer Overlay": ["State"]}}}`], "-r")
+    outcome =
+      run_with(kit, [`{"Button": {"depends": {"name of layer Overlay": ["State"]}}}`], flag: "-r")
     expect outcome.exit_code == 0 and outcome.stderr == ""
     expect outcome.stdout == """
       Button: 4 variants
@@ -170,7 +157,7 @@ test "a missing variant is offered a value whose stated axis has only one choice
 
   rules = `{"Button": {"depends": {"padding": ["Size", "Theme"]}}}`
   with_tool(() => {
-    outcome = run_with(kit.replace("Size=", "Theme=Light, Size="), [rules], "-r")
+    outcome = run_with(kit.replace("Size=", "Theme=Light, Size="), [rules], flag: "-r")
     expect outcome.exit_code == 1 and outcome.stderr == ""
     expect outcome.stdout == """
       Button: 5 variants
@@ -192,10 +179,6 @@ test "a missing variant is offered a value whose stated axis has only one choice
 
 fn even_button() -> Text { grid("Small Large", "Rest Hover", (_, _) => padding(8)) }
 
-fn refusal(message: Str) -> CommandResult {
-  CommandResult { exit_code: 2, stderr: "odd-button-out: {message}\n" }
-}
-
 test "rules that conflict or can't be read are refused, with no report" with scenarios {
   by_both = `{"Button": {"depends": {"padding": ["Size", "State"]}}}`
   with_tool(() => {
@@ -203,7 +186,8 @@ test "rules that conflict or can't be read are refused, with no report" with sce
       == refusal("1.json: two different sets of axes are stated for padding in Button")
     expect run_with(even_button(), [`{"Button": {"depends": {"padding": "Size"}}}`])
       == refusal(`0.json: "Button.depends.padding": must be a list`)
-    expect run_command("kit.json -r no.json") == refusal("no.json: no such file or folder")
+    expect run_command("- -r no.json", input: even_button())
+      == refusal("no.json: no such file or folder")
   })
 }
 
@@ -313,7 +297,7 @@ test "a Split goes or is shown whole" with scenarios {
     + `{"what": "padding", "in": "Size=Large", "found": 20},`
     + `{"what": "padding", "in": "Size=Small", "found": 9}]}}`
   with_tool(() => {
-    outcome = run_with(kit, [padding_by_size, rules], "-r")
+    outcome = run_with(kit, [padding_by_size, rules], flag: "-r")
     expect outcome.exit_code == 1
     expect outcome.stderr
       == "odd-button-out: warning: "

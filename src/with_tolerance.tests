@@ -1,8 +1,6 @@
 // These tests run the real main with --tolerance, on a simulated machine.
-import server/scenarios { CommandResult, run_command, write_file }
-import ./main as tool
-
-fn with_tool(scene: fn()) { scenarios.run(tool.main, autostart: false, scene) }
+import server/scenarios { CommandResult, run_command }
+import ./command { run_with, with_tool }
 
 fn button(names: [Text], members: [Text]) -> Text {
   children = List.filled_by(members.size, at => "\{\"name\":\"{names[at]}\",{members[at]}}")
@@ -19,11 +17,6 @@ const two_sizes: List<Text> = [
 ]
 
 fn paddings(values: Str) -> List<Text> { values.words().map(it => "\"padding\":{it}") }
-
-fn run_with(options: Str, kit: Str, rules: Str = `{}`) -> CommandResult {
-  write_file("rules.json", rules)
-  run_command("- {options} -r rules.json", input: kit)
-}
 
 fn noisy_button() -> Text { button(two_sizes, paddings("12 11.999999 12 8.000001 8 8")) }
 
@@ -88,7 +81,7 @@ test "a Split is reported only if its numbers are too far apart" with scenarios 
     [`"gap":4,"width":96.004`, `"gap":4.02,"width":95.997`],
   )
   with_tool(() => {
-    outcome = run_with("-t 0.01", kit, `{"Button": {"depends": {"gap": [], "width": []}}}`)
+    outcome = run_with(kit, [`{"Button": {"depends": {"gap": [], "width": []}}}`], "-t 0.01")
     expect outcome.exit_code == 1 and outcome.stderr == ""
     expect outcome.stdout == """
       Button: 2 variants
@@ -133,7 +126,7 @@ test "noise gets no line beside an accepted exception" with scenarios {
     + `{"what": "padding", "in": "Size=Large, State=Pressed", "found": 20}]}}`
   accepted = "  Accepted\n    padding: 20 in Size=Large, State=Pressed\n"
   with_tool(() => {
-    expect run_with("-t 0.01", kit, rules)
+    expect run_with(kit, [rules], "-t 0.01")
       == CommandResult { stdout: "{opening}{accepted}\n0 findings in 1 component\n" }
   })
 }
@@ -156,7 +149,7 @@ fn compare_all(values: Str, accepted: Str = "") -> CommandResult {
   })
 
   rules = `{"Button": {"depends": {"padding": []}, "accept": [` + acceptances.join(",") + "]}}"
-  outcome = run_with("-t 0.01", button(states, paddings(values)), rules)
+  outcome = run_with(button(states, paddings(values)), [rules], "-t 0.01")
   CommandResult { ..outcome, stdout: outcome.stdout.cut_text("\n    padding\n").1 else "" }
 }
 
