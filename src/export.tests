@@ -1,6 +1,6 @@
-fn one_variant(members: Str) -> Text {
-  `{"type":"COMPONENT_SET","name":"Button","children":[{"name":"Size=S",` + members + `}]}`
-}
+import ./kit_json { children_json, component_json, layer_json }
+
+fn one_variant(members: Str) -> Text { component_json("Button", [layer_json("Size=S", members)]) }
 
 fn properties_of(members: Str) -> Text {
   components = read_components(one_variant(members))
@@ -102,12 +102,12 @@ table Link    | members: Str {
 
 // Each layer is inside the next, and the last is the variant.
 fn nested_layers(links: [Link?]) -> Text {
-  var layer = ""
+  var layers = List<Text>()
   for link in links {
-    layer = "\{{link?.members else ""}" + `"name":"Size=S","gap":4,"children":[` + layer + "]}"
+    layers = [layer_json("Size=S", "{link?.members else ""}\"gap\":4,{children_json(layers)}")]
   }
 
-  `{"type":"COMPONENT_SET","name":"Button","children":[` + layer + "]}"
+  component_json("Button", layers)
 }
 
 test "a kit reads the same with prototype links as without, wherever they are" (links: [Link?; 4]) {

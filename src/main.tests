@@ -1,9 +1,10 @@
 // These tests run the real main on a simulated machine.
 import server/scenarios { CommandResult, run_command, start_command, write_file }
 import ./command { refusal, with_tool }
+import ./kit_json { component_json, layer_json }
 
 test "a kit is read from standard input" with scenarios {
-  source = `{"type":"COMPONENT_SET","name":"Tag","children":[{"name":"Size=S"}]}`
+  source = component_json("Tag", [layer_json("Size=S")])
   with_tool(() => {
     expect run_command("-", input: source).stdout.starts_with("Tag: 1 variant\n")
   })
@@ -19,8 +20,11 @@ test "a kit that can't be read exits with 2" with scenarios {
   })
 }
 
-const three_tags = `{"type":"COMPONENT_SET","name":"Tag","children":[`
-  + `{"name":"Size=S, State=On"},{"name":"Size=S, State=Off"},{"name":"Size=L, State=On"}]}`
+const three_tags: Text = component_json("Tag", [
+  layer_json("Size=S, State=On"),
+  layer_json("Size=S, State=Off"),
+  layer_json("Size=L, State=On"),
+])
 
 fn run_declaring(declarations: Str) -> CommandResult {
   write_file("no.json", declarations)

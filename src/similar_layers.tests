@@ -1,14 +1,9 @@
 // These tests run the real main on kits whose layers could be taken for one another.
 import server/scenarios { run_command, write_file }
 import ./command { with_tool }
+import ./kit_json { children_json, component_json, layer_json }
 
-fn variant(name: Str, layers: [Text]) -> Text {
-  "\{\"name\":\"{name}\",\"children\":[{layers.join(",")}]}"
-}
-
-fn component(name: Str, variants: [Text]) -> Text {
-  `{"type":"COMPONENT_SET",` + variant(name, variants)[1..]
-}
+fn variant(name: Str, layers: [Text]) -> Text { layer_json(name, children_json(layers)) }
 
 // The row of four whose active dot is `left_out` isn't drawn.
 fn pager(left_out: Int? = none, is_numbered: Bool = false) -> Text {
@@ -19,14 +14,14 @@ fn pager(left_out: Int? = none, is_numbered: Bool = false) -> Text {
       dots = List.filled_by(count, at => {
         name: Text = if is_numbered { "Dot {at + 1}" } else { "Dot" }
         fill = if at + 1 == active { "blue" } else { "gray" }
-        `{"name":"` + name + `","fill":"` + fill + `"}`
+        layer_json(name, "\"fill\":\"{fill}\"")
       })
 
       variants.push(variant("Count={count}, Active={active}", dots))
     }
   }
 
-  component("Pager", variants)
+  component_json("Pager", variants)
 }
 
 test "a clean row of page dots passes, although they share a name" with scenarios {
@@ -88,7 +83,7 @@ const icon_rules = """
   """
 
 test "icons on opposite sides of the label aren't one renamed layer" with scenarios {
-  kit = component("Button", [
+  kit = component_json("Button", [
     variant("Icon=End", [label, right_icon]),
     variant("Icon=Only", [left_icon]),
     variant("Icon=Start", [left_icon, label]),
@@ -113,7 +108,7 @@ test "a label that's really renamed is still reported among such icons" with sce
   })
 
   with_tool(() => {
-    outcome = run_command("-", input: component("Button", variants))
+    outcome = run_command("-", input: component_json("Button", variants))
     expect outcome.exit_code == 1 and outcome.stderr == ""
     expect outcome.stdout == "Button: 12 variants\n" + icon_rules + """
 

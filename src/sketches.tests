@@ -1,6 +1,7 @@
 // Generates kits in which it's known which layer is which, so that a test needn't match them.
 import json
 import random
+import ./kit_json { children_json, component_json, layer_json }
 
 // `parent` is a position in the plan.
 pub data Planned { name: Text, kind: Text, parent: Size? }
@@ -96,21 +97,20 @@ fn Sketch.rename(edit self, layer: Size) {
 }
 
 pub fn export_of(sketches: [Sketch]) -> Text {
-  variants = sketches.filter_map(sketch => layer_json(sketch, 0)).join(",")
-  `{"type":"COMPONENT_SET","name":"Tag","children":[` + variants + "]}"
+  component_json("Tag", sketches.filter_map(sketch => drawn_json(sketch, 0)))
 }
 
-fn layer_json(sketch: Sketch, layer: Size) -> Text? {
+fn drawn_json(sketch: Sketch, layer: Size) -> Text? {
   drawn = try sketch.layers[layer]
   var children = List<Text>()
   for at, planned in plan {
-    if planned.parent == layer and layer_json(sketch, at) is some(child) { children.push(child) }
+    if planned.parent == layer and drawn_json(sketch, at) is some(child) { children.push(child) }
   }
 
   // Two layers of one name that swap places can't be told from two that swap their properties.
   if sketch.is_reversed and layer != row { children.reverse() }
 
   name = if layer == 0 { sketch.name() } else { drawn.name }
-  members = `"name":` + json.quote(name) + `,"type":` + json.quote(plan[layer].kind)
-  "\{{members},\"size\":{json.encode(drawn.size)},\"children\":[{children.join(",")}]}"
+  members = `"type":` + json.quote(plan[layer].kind) + `,"size":` + json.encode(drawn.size)
+  layer_json(name, "{members},{children_json(children)}")
 }

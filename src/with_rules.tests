@@ -1,32 +1,14 @@
 // These tests run the real main with --rules, on a simulated machine.
-import json
 import server/scenarios { run_command }
 import ./command { refusal, run_with, with_tool }
-
-// Each variant is its name, and the rest of its members.
-fn button(variants: [(Text, Text)]) -> Text {
-  children = variants.map(((name, members)) => "\{\"name\":{json.quote(name)},{members}}")
-  `{"type":"COMPONENT_SET","name":"Button","children":[` + children.join(",") + "]}"
-}
-
-// A button with a variant for each size and state. `members` is given their positions.
-fn grid(sizes: Str, states: Str, members: fn(Size, Size) -> Text?) -> Text {
-  var variants = List<(Text, Text)>()
-  for row, size in sizes.words().list() {
-    for column, state in states.words().list() {
-      variants.push(("Size={size}, State={state}", members(row, column) else continue))
-    }
-  }
-
-  button(variants)
-}
+import ./kit_json { children_json, component_json, grid_json, layer_json }
 
 fn padding(value: Int) -> Text { "\"padding\":{value}" }
 
 const padding_by_size = `{"Button": {"depends": {"padding": ["Size"]}}}`
 
 test "a stated rule shows up a slip that was copied to every Hover variant" with scenarios {
-  kit = grid("Small Medium Large", "Rest Hover Focus", (size, state) => {
+  kit = grid_json("Small Medium Large", "Rest Hover Focus", (size, state) => {
     padding(8 + 4 * size + Int(state == 1)) + `,"radius":4`
   })
 
@@ -68,11 +50,11 @@ test "a stated rule shows up a slip that was copied to every Hover variant" with
 }
 
 test "a rule holds with one axis, and one for an unknown axis gets a warning" with scenarios {
-  kit = button([
-    ("State=Disabled", `"opacity":0.5,"radius":4`),
-    ("State=Focus", `"opacity":1,"radius":4`),
-    ("State=Hover", `"opacity":1,"radius":5`),
-    ("State=Rest", `"opacity":1,"radius":4`),
+  kit = component_json("Button", [
+    layer_json("State=Disabled", `"opacity":0.5,"radius":4`),
+    layer_json("State=Focus", `"opacity":1,"radius":4`),
+    layer_json("State=Hover", `"opacity":1,"radius":5`),
+    layer_json("State=Rest", `"opacity":1,"radius":4`),
   ])
 
   with_tool(() => {
@@ -102,8 +84,8 @@ test "a rule holds with one axis, and one for an unknown axis gets a warning" wi
 }
 
 test "two layers that take turns may be stated to be named by the state" with scenarios {
-  kit = grid("Small Large", "Hover Focus", (_, state) => {
-    `"children":[{"type":"RECTANGLE","name":"` + ["Overlay", "Ring"][state] + `"}]`
+  kit = grid_json("Small Large", "Hover Focus", (_, state) => {
+    children_json([layer_json(["Overlay", "Ring"][state], `"type":"RECTANGLE"`)])
   })
 
   with_tool(() => {
@@ -125,7 +107,7 @@ test "two layers that take turns may be stated to be named by the state" with sc
 }
 
 test "a missing variant's values come from the stated groups" with scenarios {
-  kit = grid("Small Large", "Rest Hover Focus", (size, state) => {
+  kit = grid_json("Small Large", "Rest Hover Focus", (size, state) => {
     if size == 1 and state == 0 { none } else { padding(8) }
   })
 
@@ -151,7 +133,7 @@ test "a missing variant's values come from the stated groups" with scenarios {
 }
 
 test "a missing variant is offered a value whose stated axis has only one choice" with scenarios {
-  kit = grid("Small Large", "Rest Pressed Hover", (size, state) => {
+  kit = grid_json("Small Large", "Rest Pressed Hover", (size, state) => {
     if size == 0 and state == 2 { none } else { padding(8 + 4 * size) }
   })
 
@@ -177,7 +159,7 @@ test "a missing variant is offered a value whose stated axis has only one choice
   })
 }
 
-fn even_button() -> Text { grid("Small Large", "Rest Hover", (_, _) => padding(8)) }
+fn even_button() -> Text { grid_json("Small Large", "Rest Hover", (_, _) => padding(8)) }
 
 test "rules that conflict or can't be read are refused, with no report" with scenarios {
   by_both = `{"Button": {"depends": {"padding": ["Size", "State"]}}}`
@@ -192,7 +174,8 @@ test "rules that conflict or can't be read are refused, with no report" with sce
 }
 
 test "a rule gets a warning only if it applies to no component of its name" with scenarios {
-  kit = "[{button([("Kind=Link", padding(8))])},{even_button()}]"
+  link = component_json("Button", [layer_json("Kind=Link", padding(8))])
+  kit = "[{link},{even_button()}]"
   others = `{"Button": {"depends": {"gap": []}}, "Tag": {"depends": {"padding": ["Size"]}}}`
   with_tool(() => {
     outcome = run_with(kit, [padding_by_size, others])
@@ -205,7 +188,7 @@ test "a rule gets a warning only if it applies to no component of its name" with
 }
 
 test "a subject with a line break may be copied from its title or from the export" with scenarios {
-  kit = grid("Small Large", "Rest Hover", (_, _) => `"children":[{"name":"Buy\nnow"}]`)
+  kit = grid_json("Small Large", "Rest Hover", (_, _) => children_json([layer_json("Buy\nnow")]))
   subject = each(`layer Buy\nnow`, `layer Buy\ufffdnow`)
   with_tool(() => {
     outcome = run_with(kit, [`{"Button": {"depends": {"` + subject + `": ["Size"]}}}`])
@@ -215,7 +198,7 @@ test "a subject with a line break may be copied from its title or from the expor
 }
 
 test "a color, an unset property and a lost layer can be accepted" with scenarios {
-  kit = grid("Small Medium Large", "Rest Hover Focus", (size, state) => {
+  kit = grid_json("Small Medium Large", "Rest Hover Focus", (size, state) => {
     color = if (size, state) == (2, 1) { `"r":1,"g":0,"b":0` } else { `"r":0,"g":0.4,"b":1` }
     icon = if (size, state) == (0, 0) { "" } else { `{"name":"Icon"}` }
     gap = if (size, state) == (1, 2) { "" } else { `,"gap":4` }
@@ -248,7 +231,7 @@ test "a color, an unset property and a lost layer can be accepted" with scenario
 
 test "an Odd finding keeps the variants that aren't covered" with scenarios {
   radii = [[5, 4, 4], [4, 4, 6], [4, 6, 4]]
-  kit = grid(
+  kit = grid_json(
     "Small Medium Large",
     "Rest Hover Focus",
     (size, state) => "\"radius\":{radii[size][state]}",
@@ -288,7 +271,7 @@ test "an Odd finding keeps the variants that aren't covered" with scenarios {
 
 test "a Split goes or is shown whole" with scenarios {
   paddings = [[16, 20, 20, 16], [8, 9, 10, 8]]
-  kit = grid(
+  kit = grid_json(
     "Large Small",
     "Disabled Focus Hover Rest",
     (size, state) => padding(paddings[size][state]),
@@ -328,7 +311,7 @@ test "a Split goes or is shown whole" with scenarios {
 
 test "hex covers two colors that look alike, and their lines tell them apart" with scenarios {
   greens = [["0.4001", "0.4", "0.4"], ["0.4", "0.3999", "0.4"]]
-  kit = grid("Small Large", "Rest Hover Focus", (size, state) => {
+  kit = grid_json("Small Large", "Rest Hover Focus", (size, state) => {
     `"color":{"r":0,"b":1,"g":` + greens[size][state] + "}"
   })
 
@@ -348,7 +331,7 @@ test "hex covers two colors that look alike, and their lines tell them apart" wi
 
 test "an acceptance applies to each component of its name, and needs to hide in just one"
     with scenarios {
-  odd = grid(
+  odd = grid_json(
     "Small Large",
     "Rest Hover Focus",
     (size, state) => padding(8 + Int(size + state == 0)),
@@ -370,10 +353,10 @@ test "the README's two disabled buttons are blamed until they're stated or accep
     ("Dark", `"r":0.2,"g":0.6,"b":1`, `"r":0.2,"g":0.2,"b":0.2`),
   ]
 
-  kit = button(themes.flat_map(((theme, blue, gray)) => {
+  kit = component_json("Button", themes.flat_map(((theme, blue, gray)) => {
     ["Rest", "Hover", "Pressed", "Disabled"].map(state => {
       color = if state == "Disabled" { gray } else { blue }
-      ("State={state}, Theme={theme}", `"color":{` + color + "}")
+      layer_json("State={state}, Theme={theme}", `"color":{` + color + "}")
     })
   }))
 

@@ -1,24 +1,20 @@
 // These tests run the real main with --tolerance, on a simulated machine.
 import server/scenarios { CommandResult, run_command }
 import ./command { run_with, with_tool }
+import ./kit_json { component_json, grid_json, layer_json }
 
-fn button(names: [Text], members: [Text]) -> Text {
-  children = List.filled_by(members.size, at => "\{\"name\":\"{names[at]}\",{members[at]}}")
-  `{"type":"COMPONENT_SET","name":"Button","children":[` + children.join(",") + "]}"
+// These two take each variant's members, in alphabetical order.
+fn two_sizes(members: [Text]) -> Text {
+  grid_json("Large Small", "Hover Pressed Rest", (size, state) => members[3 * size + state])
 }
 
-const two_sizes: List<Text> = [
-  "Size=Large, State=Hover",
-  "Size=Large, State=Pressed",
-  "Size=Large, State=Rest",
-  "Size=Small, State=Hover",
-  "Size=Small, State=Pressed",
-  "Size=Small, State=Rest",
-]
+fn three_sizes(states: Str, members: [Text]) -> Text {
+  grid_json("Large Medium Small", states, (size, state) => members[members.size / 3 * size + state])
+}
 
 fn paddings(values: Str) -> List<Text> { values.words().map(it => "\"padding\":{it}") }
 
-fn noisy_button() -> Text { button(two_sizes, paddings("12 11.999999 12 8.000001 8 8")) }
+fn noisy_button() -> Text { two_sizes(paddings("12 11.999999 12 8.000001 8 8")) }
 
 const opening = "Button: 6 variants\n  Depends on Size\n    padding\n"
 
@@ -58,7 +54,7 @@ test "noise is reported without the option, or with 0" with scenarios {
 
 test "a number that's off by just the tolerance passes, and a further one doesn't" with scenarios {
   with_tool(() => {
-    outcome = run_command("- -t 0.3", input: button(two_sizes, paddings("12.3 12 12 8 8 7.699")))
+    outcome = run_command("- -t 0.3", input: two_sizes(paddings("12.3 12 12 8 8 7.699")))
     expect outcome.exit_code == 1 and outcome.stderr == ""
     expect outcome.stdout == opening + """
 
@@ -76,10 +72,11 @@ test "a number that's off by just the tolerance passes, and a further one doesn'
 }
 
 test "a Split is reported only if its numbers are too far apart" with scenarios {
-  kit = button(
-    ["State=Hover", "State=Rest"],
-    [`"gap":4,"width":96.004`, `"gap":4.02,"width":95.997`],
-  )
+  kit = component_json("Button", [
+    layer_json("State=Hover", `"gap":4,"width":96.004`),
+    layer_json("State=Rest", `"gap":4.02,"width":95.997`),
+  ])
+
   with_tool(() => {
     outcome = run_with(kit, [`{"Button": {"depends": {"gap": [], "width": []}}}`], "-t 0.01")
     expect outcome.exit_code == 1 and outcome.stderr == ""
@@ -103,7 +100,7 @@ test "a Split is reported only if its numbers are too far apart" with scenarios 
 }
 
 test "colors, lists, strings and what's not set are still compared exactly" with scenarios {
-  kit = button(two_sizes, [
+  kit = two_sizes([
     `"color":{"r":0,"g":0.4,"b":1},"dashes":[4,4],"padding":12`,
     `"color":{"r":0,"g":0.4,"b":1},"dashes":[4,4],"padding":"12"`,
     `"color":{"r":0,"g":0.6,"b":1},"dashes":[4,4],"padding":12`,
@@ -121,7 +118,7 @@ test "colors, lists, strings and what's not set are still compared exactly" with
 }
 
 test "noise gets no line beside an accepted exception" with scenarios {
-  kit = button(two_sizes, paddings("12 20 12 8 8 7.999"))
+  kit = two_sizes(paddings("12 20 12 8 8 7.999"))
   rules = `{"Button": {"accept": [`
     + `{"what": "padding", "in": "Size=Large, State=Pressed", "found": 20}]}}`
   accepted = "  Accepted\n    padding: 20 in Size=Large, State=Pressed\n"
@@ -140,16 +137,18 @@ test "a tolerance that's negative or isn't a plain decimal is refused" with scen
   })
 }
 
-const states: List<Text> = ["State=A", "State=B", "State=C", "State=D", "State=E"]
+const five_states: List<Text> = ["State=A", "State=B", "State=C", "State=D", "State=E"]
 
 // Compares the paddings all together at 0.01, and accepts some. Returns what's below the rule.
 fn compare_all(values: Str, accepted: Str = "") -> CommandResult {
   acceptances = accepted.words().list().flat_map(found => {
-    states.map(state => "\{\"what\":\"padding\",\"in\":\"{state}\",\"found\":{found}}")
+    five_states.map(state => "\{\"what\":\"padding\",\"in\":\"{state}\",\"found\":{found}}")
   })
 
   rules = `{"Button": {"depends": {"padding": []}, "accept": [` + acceptances.join(",") + "]}}"
-  outcome = run_with(button(states, paddings(values)), [rules], "-t 0.01")
+  members = paddings(values)
+  variants = List.filled_by(members.size, at => layer_json(five_states[at], members[at]))
+  outcome = run_with(component_json("Button", variants), [rules], "-t 0.01")
   CommandResult { ..outcome, stdout: outcome.stdout.cut_text("\n    padding\n").1 else "" }
 }
 
@@ -236,7 +235,7 @@ test "covered numbers that would be a Split by themselves aren't noise" with sce
 }
 
 test "one noisy sibling doesn't hide a slip" with scenarios {
-  kit = button(two_sizes, paddings("11.999999 20 12 8 8 8"))
+  kit = two_sizes(paddings("11.999999 20 12 8 8 8"))
   with_tool(() => {
     outcome = run_command("- -t 0.01", input: kit)
     expect outcome.exit_code == 1 and outcome.stderr == ""
@@ -257,17 +256,12 @@ test "one noisy sibling doesn't hide a slip" with scenarios {
   })
 }
 
-fn three_sizes(state_names: [Text]) -> List<Text> {
-  ["Large", "Medium", "Small"].flat_map(size => state_names.map(it => "Size={size}, State={it}"))
-}
-
 test "noise doesn't get good variants blamed" with scenarios {
   radii = "7.999999 8 4 4 4 4".words().map(it => "\"radius\":{it}")
   with_tool(() => {
-    expect run_command("- -t 0.01", input: button(three_sizes(["Hover", "Rest"]), radii))
-      == CommandResult {
-        stdout: "Button: 6 variants\n  Depends on Size\n    radius\n\n0 findings in 1 component\n",
-      }
+    expect run_command("- -t 0.01", input: three_sizes("Hover Rest", radii)) == CommandResult {
+      stdout: "Button: 6 variants\n  Depends on Size\n    radius\n\n0 findings in 1 component\n",
+    }
   })
 }
 
@@ -275,9 +269,9 @@ test "a slip is found although most variants have noise of their own" with scena
   large = paddings("12 11.999999 12 13 12")
   medium = paddings("10.000002 9.999999 10.000001 9.999998 10")
   small = paddings("8.000001 7.999999 8.000002 8 7.999998")
-  names = three_sizes(["Disabled", "Focus", "Hover", "Pressed", "Rest"])
+  kit = three_sizes("Disabled Focus Hover Pressed Rest", large + medium + small)
   with_tool(() => {
-    outcome = run_command("- -t 0.01", input: button(names, large + medium + small))
+    outcome = run_command("- -t 0.01", input: kit)
     expect outcome.exit_code == 1 and outcome.stderr == ""
     expect outcome.stdout == """
       Button: 15 variants
@@ -300,7 +294,7 @@ test "a slip is found although most variants have noise of their own" with scena
 
 test "steps that are within the tolerance form a chain, which is learned as one number"
     with scenarios {
-  kit = button(three_sizes(["Hover", "Rest"]), paddings("10 10 9 9 8 8"))
+  kit = three_sizes("Hover Rest", paddings("10 10 9 9 8 8"))
   with_tool(() => {
     expect run_command("- -t 0.9", input: kit).exit_code == 0
     expect run_command("- -t 1", input: kit).stdout
