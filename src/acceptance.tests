@@ -1,8 +1,5 @@
 import ./grid { parse_choices }
-import ./kit { Component }
-import ./report { Report }
-import ./review { Review }
-import ./samples { button, rename_label, set_padding }
+import ./samples { button, rename_label, report_on, set_padding }
 
 test stands_for {
   "8", :json("8")                   => true
@@ -36,10 +33,6 @@ fn accept(subject: Str, text: Str, found: Str, component: Str = "Button") -> Acc
   Acceptance { subject, variants, found }
 }
 
-fn report_on(component: Component, acceptances: [Acceptance]) -> Report {
-  Report([Review(component, [])], shows_all: false, acceptances)
-}
-
 test "an acceptance of another component, subject, variant or value hides nothing" {
   var component = button()
   set_padding(edit component.variants[0], "9")
@@ -54,7 +47,7 @@ test "an acceptance of another component, subject, variant or value hides nothin
     accept("padding", "Size=S", "8"),
   ])
 
-  expect report.text == report_on(component, []).text and report.used.is_empty()
+  expect report.text == report_on(component).text and report.used.is_empty()
 }
 
 test "a covered variant keeps its vote, so its siblings may still be blamed" {
@@ -77,7 +70,7 @@ test "a Split goes only if its uncovered variants agree" {
   set_padding(edit component.variants[0], "9")
   set_padding(edit component.variants[1], "10")
   all = ["10", "8", "9"].map(found => accept("padding", "Size=S", found))
-  expect report_on(component, all[..1]).text == report_on(component, []).text
+  expect report_on(component, all[..1]).text == report_on(component).text
   expect report_on(component, all[..1]).used.is_empty()
   for count in 2..=3 {
     report = report_on(component, all[..count])

@@ -1,18 +1,14 @@
 import ./kit { Component, Layer, Property }
-import ./samples { button, remove_label, rename_label, set_padding }
-
-fn report_on(component: Component, shows_all: Bool = false) -> Text {
-  Report([Review(component, [])], shows_all).text
-}
+import ./samples { button, remove_label, rename_label, report_on, set_padding }
 
 // What lies between the learned rules and the total, without its indent.
 fn findings_in(component: Component) -> Text {
-  paragraphs = report_on(component).split_text("\n\n").map(it => copy it)
+  paragraphs = report_on(component).text.split_text("\n\n").map(it => copy it)
   paragraphs[1..paragraphs.size - 1].join("\n").replace("\n  ", "\n").trim()
 }
 
 test "a faultless kit has only its rules" {
-  expect report_on(button()) == """
+  expect report_on(button()).text == """
     Button: 9 variants
       Depends on Size
         padding
@@ -68,7 +64,7 @@ test "a renamed layer is found, and a long list is cut unless all is asked for" 
         Size=L, State=Rest
         and 5 more
     """
-  expect report_on(component, shows_all: true).count("Size=") == 9
+  expect report_on(component, shows_all: true).text.count("Size=") == 9
 }
 
 test "a lost layer, a duplicate and a misnamed variant are found" {
@@ -136,8 +132,8 @@ test "a missing variant's lesser values are shown only on request" {
   }
 
   expect findings_in(component).ends_with("\n  and more, which --all shows")
-  expect not report_on(component).contains("layer Label: present")
-  expect report_on(component, shows_all: true).contains("layer Label: present")
+  expect not report_on(component).text.contains("layer Label: present")
+  expect report_on(component, shows_all: true).text.contains("layer Label: present")
 }
 
 test "variants that are missing together are one finding" {
@@ -181,11 +177,12 @@ test "a missing variant isn't given a layer's values because a namesake is there
     variant.layers[0].children.push(3)
   }
 
-  missing = report_on(component, shows_all: true).cut_text("Missing: ").1.map(it => copy it) else ""
+  missing =
+    report_on(component, shows_all: true).text.cut_text("Missing: ").1.map(it => copy it) else ""
   expect missing.contains("layer Label #3: absent") and not missing.contains("blur")
 }
 
 test "a name can't control the terminal" {
-  expect report_on(Component { name: "a\u{1b}[2J\nb", variants: [] })
+  expect report_on(Component { name: "a\u{1b}[2J\nb", variants: [] }).text
     == "a\u{fffd}[2J\u{fffd}b: 0 variants\n\n0 findings in 1 component\n"
 }

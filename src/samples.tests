@@ -1,5 +1,9 @@
-// A small, faultless button, and ways to spoil it.
+// A small, faultless button, ways to spoil it, and its report.
+import ./acceptance { Acceptance }
 import ./kit { Component, Layer, Property, Variant }
+import ./report { Report }
+import ./review { Review }
+import ./stated { Stated }
 
 // Size governs the padding, and State governs the label's opacity.
 pub fn button() -> Component {
@@ -32,3 +36,12 @@ pub fn set_padding(edit variant: Variant, value: Str) {
 pub fn rename_label(edit variant: Variant, name: Str) { variant.layers[1].name = name }
 
 pub fn remove_label(edit variant: Variant) { variant.layers[0].children.clear() }
+
+pub fn report_on(
+  component: Component,
+  acceptances: [Acceptance] = [],
+  stated: Stated = Map(),
+  shows_all: Bool = false,
+) -> Report {
+  Report([Review(component, [], stated)], shows_all, acceptances)
+}

@@ -1,12 +1,10 @@
 import ./kit { Component }
-import ./report { Report }
-import ./review { Review }
-import ./samples { button, rename_label, set_padding }
+import ./samples { button, rename_label, report_on, set_padding }
 
 fn report_stating(component: Component, rules: [(Str, List<Text>)]) -> Text {
   stated =
     Map.of(rules, ((subject, axes)) => (Topic { component: "Button", subject }, Set.of(axes)))
-  Report([Review(component, [], stated)], shows_all: false).text
+  report_on(component, stated: stated).text
 }
 
 test "stated lists come first, and are ordered like the learned ones" {

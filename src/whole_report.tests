@@ -142,7 +142,7 @@ fn disagreement(topic: Topic, group: [Observation], margin: Int = 0) -> Said? {
   Said { title: "{kind}: {topic.title}", statements: statements.sorted() }
 }
 
-fn report_on(kit: [Sketch], files: [Text] = [], margin: Int = 0) -> Report {
+fn check_sketches(kit: [Sketch], files: [Text] = [], margin: Int = 0) -> Report {
   var rules = Rulebook()
   for source in files { rules.add_file(source) }
   tolerance = Tolerance.read("{margin}") else panic("the margin is a plain decimal")
@@ -182,7 +182,7 @@ test "every disagreement and duplicate is reported, with just the right variants
     }
   }
 
-  found = reported(report_on(kit)).filter(it => not it.title.starts_with("Missing: "))
+  found = reported(check_sketches(kit)).filter(it => not it.title.starts_with("Missing: "))
   expect found.map(it => Said { ..it, statements: it.statements.sorted() }).sorted()
     == expected.sorted()
 }
@@ -237,7 +237,7 @@ test "a missing variant is offered each majority's value for the layers it shoul
 ) {
   kit = random_sketches(seed)
   topics = topics_of(kit)
-  for finding in reported(report_on(kit)) {
+  for finding in reported(check_sketches(kit)) {
     gap = finding.title.strip_prefix("Missing: ") else continue
     expect offers_in(finding).sorted() == offers_for(kit, topics, choices_in(gap)).sorted()
   }
@@ -367,7 +367,7 @@ fn expect_as_modeled(kit_seed: u32, rules_seed: u32, margin: Int) {
     }
   }
 
-  report = report_on(kit, rules.files, margin)
+  report = check_sketches(kit, rules.files, margin)
   found =
     reported(report).filter(it => it.title.starts_with("Odd") or it.title.starts_with("Split"))
   expect found.map(it => Said { ..it, statements: it.statements.sorted() }).sorted()
@@ -406,8 +406,8 @@ test "noise that leaves the numbers in their bunches changes nothing that's lear
     }
   }
 
-  expect report_on(noisy, margin: margin).text.cut_text("\n\n").0
-    == report_on(kit).text.cut_text("\n\n").0
+  expect check_sketches(noisy, margin: margin).text.cut_text("\n\n").0
+    == check_sketches(kit).text.cut_text("\n\n").0
 }
 
 test "a tolerance changes nothing that's missing or duplicated, and offers need exact majorities" (
@@ -415,7 +415,7 @@ test "a tolerance changes nothing that's missing or duplicated, and offers need 
 ) {
   kit = random_sketches(seed)
   topics = topics_of(kit, margin: 1)
-  (exact, tolerant) = (reported(report_on(kit)), reported(report_on(kit, margin: 1)))
+  (exact, tolerant) = (reported(check_sketches(kit)), reported(check_sketches(kit, margin: 1)))
   expect tolerant.filter(it => it.title.starts_with("Duplicate: "))
     == exact.filter(it => it.title.starts_with("Duplicate: "))
   expect tolerant.filter_map(it => it.title.strip_prefix("Missing: "))
@@ -428,7 +428,7 @@ test "a tolerance changes nothing that's missing or duplicated, and offers need 
 
 fn expect_offers_as_stated(kit: [Sketch], rules_seed: u32) {
   rules = random_rules(kit, rules_seed)
-  findings = reported(report_on(kit, rules.files))
+  findings = reported(check_sketches(kit, rules.files))
   for finding in findings {
     gap = finding.title.strip_prefix("Missing: ") else continue
     expect offers_in(finding).sorted() == offers_for(kit, rules.topics, choices_in(gap)).sorted()
@@ -436,7 +436,7 @@ fn expect_offers_as_stated(kit: [Sketch], rules_seed: u32) {
 
   for start in ["Missing: ", "Duplicate: "] {
     expect findings.count(it => it.title.starts_with(start))
-      == reported(report_on(kit)).count(it => it.title.starts_with(start))
+      == reported(check_sketches(kit)).count(it => it.title.starts_with(start))
   }
 }
 
