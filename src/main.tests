@@ -14,6 +14,8 @@ test "a kit that can't be read exits with 2" with scenarios {
   with_tool(() => {
     expect run_command("x.json") == refusal("x.json: no such file or folder")
     expect run_command("-", input: "[]") == refusal("-: nothing in it has the type COMPONENT_SET")
+    expect run_command("-", input: three_tags.replace("COMPONENT_SET", "FRAME"))
+      == refusal("-: nothing in it has the type COMPONENT_SET")
     expect run_command("-", input: `{"type":"COMPONENT_SET","name":"Tag"}`)
       == refusal(`-: "children": is needed`)
     expect run_command("-", input: "[").exit_code == 2
@@ -110,7 +112,16 @@ test "a misspelled declaration hides nothing, and gets a warning" with scenarios
       ("Tag", "Size=L, State=Of"),
     ] {
       outcome = run_declaring(`{"` + name + `":["` + choices + `"]}`)
-      expect outcome.exit_code == 1 and outcome.stdout.contains("Missing: Size=L, State=Off\n")
+      expect outcome.exit_code == 1
+      expect outcome.stdout == """
+        Tag: 3 variants
+
+          Missing: Size=L, State=Off
+            no value is expected, since no majority applies
+
+        1 finding in 1 component
+
+        """
       expect outcome.stderr
         == "odd-button-out: warning: no component named {name} has the choices {choices}\n"
     }

@@ -297,7 +297,28 @@ test "steps that are within the tolerance form a chain, which is learned as one 
   kit = three_sizes("Hover Rest", paddings("10 10 9 9 8 8"))
   with_tool(() => {
     expect run_command("- -t 0.9", input: kit).exit_code == 0
-    expect run_command("- -t 1", input: kit).stdout
-      .contains("The same throughout\n    padding\n\n  Split: padding\n")
+
+    outcome = run_command("- -t 1", input: kit)
+    expect outcome.exit_code == 1 and outcome.stderr == ""
+    expect outcome.stdout == """
+      Button: 6 variants
+        The same throughout
+          padding
+
+        Split: padding
+          found 10 in
+            Size=Large, State=Hover
+            Size=Large, State=Rest
+          found 9 in
+            Size=Medium, State=Hover
+            Size=Medium, State=Rest
+          found 8 in
+            Size=Small, State=Hover
+            Size=Small, State=Rest
+          no value is expected, since none has a majority of 6 comparable variants
+
+      1 finding in 1 component
+
+      """
   })
 }
