@@ -1,7 +1,6 @@
 #!/usr/bin/env python3
-"""Plants slips in a large kit, and checks that the built program reports those and no others.
-Then it accepts them all, and checks that only the missing variants are left. Last, it adds rounding
-noise, and checks that a tolerance lets just that pass, on stated and on learned axes.
+"""Plants slips in a large kit, and checks what the built program reports. Each scenario makes a kit
+of its own.
 
 An argument sets the number of brands, each of which adds about 500 variants.
 """
@@ -24,7 +23,7 @@ AXES = {
 }
 
 
-def draw(choices):
+def draw(choices, rng):
     at = {axis: AXES[axis].index(choice) for axis, choice in choices.items()}
     color = {"r": at["Kind"] / 4, "g": at["State"] / 6, "b": at["Theme"], "a": 1}
     style = {"fontSize": 12 + 2 * at["Size"], "fontFamily": choices["Brand"], "fontWeight": 600}
@@ -39,7 +38,7 @@ def draw(choices):
     return {
         "name": ", ".join(f"{axis}={choice}" for axis, choice in choices.items()),
         "type": "COMPONENT",
-        "absoluteBoundingBox": {"x": random.random(), "width": width},
+        "absoluteBoundingBox": {"x": rng.random(), "width": width},
         "cornerRadius": 99 if choices["Shape"] == "Round" else 4 + at["Size"],
         "fills": [{"type": "SOLID", "color": color}],
         "itemSpacing": 8,
@@ -49,11 +48,21 @@ def draw(choices):
     }
 
 
-def report_on(variants, *options):
-    with open("kit.json", "w") as file:
-        json.dump({"type": "COMPONENT_SET", "name": "Button", "children": variants}, file)
+def write_json(name, value):
+    with open(name, "w") as file:
+        json.dump(value, file)
+
+
+def report_on(variants, rules=None, tolerance=None):
+    write_json("kit.json", {"type": "COMPONENT_SET", "name": "Button", "children": variants})
+    write_json("impossible.json", {"Button": ["Kind=Link, State=Loading"]})
     command = [os.environ["PROGRAM"], "kit.json", "--impossible", "impossible.json", "--all"]
-    run = subprocess.run([*command, *options], capture_output=True, text=True, timeout=120)
+    if rules:
+        write_json("rules.json", {"Button": rules})
+        command += ["--rules", "rules.json"]
+    if tolerance:
+        command += ["--tolerance", tolerance]
+    run = subprocess.run(command, capture_output=True, text=True, timeout=120)
     assert (run.returncode, run.stderr) == (1, ""), run.stderr
     return run.stdout
 
@@ -72,88 +81,125 @@ def label(variant):
     return next(layer for layer in variant["children"] if layer["type"] == "TEXT")
 
 
+FONT = "style.fontFamily of Label"
+FONT_SIZE = "style.fontSize of Label"
+
+# How to spoil a variant in each subject.
 SLIPS = {
     "paddingLeft": lambda it: it.update(paddingLeft=it["paddingLeft"] + 4),
     "itemSpacing": lambda it: it.pop("itemSpacing"),
     "opacity": lambda it: it.update(opacity=0.5),
     "fills[0].color": lambda it: it["fills"][0]["color"].update(a=0.999),
-    "style.fontSize of Label": lambda it: label(it)["style"].update(fontSize=13),
+    FONT_SIZE: lambda it: label(it)["style"].update(fontSize=13),
     "name of layer Label": lambda it: label(it).update(name="Text"),
     "layer Label": lambda it: it["children"].remove(label(it)),
 }
 
+# What an acceptance of that slip has to say was found.
 FOUND = {
     "paddingLeft": lambda it: it["paddingLeft"],
     "itemSpacing": lambda it: None,
     "opacity": lambda it: 0.5,
     "fills[0].color": lambda it: it["fills"][0]["color"],
-    "style.fontSize of Label": lambda it: 13,
+    FONT_SIZE: lambda it: 13,
     "name of layer Label": lambda it: "Text",
     "layer Label": lambda it: False,
+    FONT: lambda it: it["name"],
 }
 
-random.seed(1)
-with open("impossible.json", "w") as file:
-    json.dump({"Button": ["Kind=Link, State=Loading"]}, file)
-grid = [dict(zip(AXES, row)) for row in itertools.product(*AXES.values())]
-variants = [draw(it) for it in grid if (it["Kind"], it["State"]) != ("Link", "Loading")]
-random.shuffle(variants)
 
-expected = {f"Missing: {variants.pop()['name']}": set() for _ in range(3)}
-victims = iter(variants)
-acceptances = []
-for subject, spoil in SLIPS.items():
-    found = FOUND[subject]
-    for variant in itertools.islice(victims, 3):
-        spoil(variant)
-        expected.setdefault(f"Odd: {subject}", set()).add(variant["name"])
-        acceptances.append({"what": subject, "in": variant["name"], "found": found(variant)})
 
-report = report_on(variants)
-assert blame_in(report) == expected, (blame_in(report), expected)
-random.shuffle(variants)
-assert report_on(variants) == report, "the order of the variants changed the report"
+class Kit:
+    """A kit with three variants missing and three slips of each kind.
 
-# Each label gets a font of its own, so there's an acceptance for nearly every variant.
-for variant in variants:
-    for layer in variant["children"]:
-        if layer["type"] == "TEXT":
-            layer["style"]["fontFamily"] = variant["name"]
-            subject = "style.fontFamily of Label"
-            acceptances.append({"what": subject, "in": variant["name"], "found": variant["name"]})
-depends = {"paddingLeft": ["Size"], "style.fontFamily of Label": ["Size"]}
-with open("rules.json", "w") as file:
-    json.dump({"Button": {"depends": depends, "accept": acceptances}}, file)
-report = report_on(variants, "--rules", "rules.json")
-assert set(blame_in(report)) == {title for title in expected if title.startswith("Missing")}
-accepted = report.split("\n\n")[0].split("  Accepted\n")[1].splitlines()
-assert len(accepted) == len(acceptances) and accepted == sorted(accepted)
+    `slips` has the variants that are wrong in each subject.
+    """
 
-# One font size in five is off, which leaves each majority standing. No two paddings are alike, so
-# those have no majority.
-for variant in variants:
-    variant["paddingLeft"] += random.uniform(-0.004, 0.004)
-    for layer in variant["children"]:
-        if layer["type"] == "TEXT" and random.random() < 0.2:
-            layer["style"]["fontSize"] += random.choice([-1e-6, 1e-6])
-for acceptance in acceptances:
-    if acceptance["what"] == "paddingLeft":
-        variant = next(it for it in variants if it["name"] == acceptance["in"])
-        acceptance["found"] = variant["paddingLeft"]
-acceptances = [it for it in acceptances if it["what"] != "style.fontSize of Label"]
-with open("rules.json", "w") as file:
-    json.dump({"Button": {"depends": depends, "accept": acceptances}}, file)
-report = report_on(variants, "--rules", "rules.json", "--tolerance", "0.01")
-assert blame_in(report) == {
-    title: blamed
-    for title, blamed in expected.items()
-    if title.startswith("Missing") or title == "Odd: style.fontSize of Label"
-}
+    def __init__(self, own_fonts=False, noisy=False):
+        rng = random.Random(1)
+        grid = [dict(zip(AXES, row)) for row in itertools.product(*AXES.values())]
+        possible = [it for it in grid if (it["Kind"], it["State"]) != ("Link", "Loading")]
+        self.variants = [draw(it, rng) for it in possible]
+        rng.shuffle(self.variants)
+        self.missing = [self.variants.pop()["name"] for _ in range(3)]
 
-# The padding's axis is learned as well, although no two paddings are alike.
-del depends["paddingLeft"]
-with open("rules.json", "w") as file:
-    json.dump({"Button": {"depends": depends, "accept": acceptances}}, file)
-learned = report_on(variants, "--rules", "rules.json", "--tolerance", "0.01")
-assert "  Depends on Size\n    paddingLeft\n" in learned
-assert blame_in(learned) == blame_in(report)
+        victims = iter(self.variants)
+        self.slips = {subject: list(itertools.islice(victims, 3)) for subject in SLIPS}
+        for subject, spoil in SLIPS.items():
+            for variant in self.slips[subject]:
+                spoil(variant)
+
+        if own_fonts:
+            self.give_each_label_its_own_font()
+        if noisy:
+            self.add_noise(rng)
+
+    def labeled(self):
+        return [it for it in self.variants if it not in self.slips["layer Label"]]
+
+    def give_each_label_its_own_font(self):
+        """This calls for an acceptance in nearly every variant."""
+        self.slips[FONT] = self.labeled()
+        for variant in self.slips[FONT]:
+            label(variant)["style"]["fontFamily"] = variant["name"]
+
+    def add_noise(self, rng):
+        """One font size in five is off, which leaves each majority standing. No two paddings are
+        alike, so those have no majority."""
+        for variant in self.variants:
+            variant["paddingLeft"] += rng.uniform(-0.004, 0.004)
+        for variant in self.labeled():
+            if rng.random() < 0.2:
+                label(variant)["style"]["fontSize"] += rng.choice([-1e-6, 1e-6])
+
+    def acceptances(self, but=None):
+        return [
+            {"what": subject, "in": variant["name"], "found": FOUND[subject](variant)}
+            for subject, variants in self.slips.items()
+            for variant in variants
+            if subject != but
+        ]
+
+    def findings(self, subjects):
+        """What `blame_in` should return, if the slips in just these subjects are reported."""
+        missing = {f"Missing: {name}": set() for name in self.missing}
+        odd = {f"Odd: {it}": {variant["name"] for variant in self.slips[it]} for it in subjects}
+        return {**missing, **odd}
+
+
+def just_the_slips_are_reported_in_any_order():
+    kit = Kit()
+    report = report_on(kit.variants)
+    assert blame_in(report) == kit.findings(SLIPS), (blame_in(report), kit.findings(SLIPS))
+    shuffled = random.Random(2).sample(kit.variants, len(kit.variants))
+    assert report_on(shuffled) == report, "the order of the variants changed the report"
+
+
+def accepting_every_slip_leaves_the_missing_variants():
+    kit = Kit(own_fonts=True)
+    rules = {"depends": {"paddingLeft": ["Size"], FONT: ["Size"]}, "accept": kit.acceptances()}
+    report = report_on(kit.variants, rules)
+    assert blame_in(report) == kit.findings([])
+    accepted = report.split("\n\n")[0].split("  Accepted\n")[1].splitlines()
+    assert len(accepted) == len(rules["accept"]) and accepted == sorted(accepted)
+
+
+def a_tolerance_passes_just_the_noise_on_stated_axes():
+    kit = Kit(own_fonts=True, noisy=True)
+    depends = {"paddingLeft": ["Size"], FONT: ["Size"]}
+    rules = {"depends": depends, "accept": kit.acceptances(but=FONT_SIZE)}
+    assert blame_in(report_on(kit.variants, rules, "0.01")) == kit.findings([FONT_SIZE])
+
+
+def an_axis_is_learned_although_no_two_paddings_are_alike():
+    kit = Kit(own_fonts=True, noisy=True)
+    rules = {"depends": {FONT: ["Size"]}, "accept": kit.acceptances(but=FONT_SIZE)}
+    report = report_on(kit.variants, rules, "0.01")
+    assert "  Depends on Size\n    paddingLeft\n" in report
+    assert blame_in(report) == kit.findings([FONT_SIZE])
+
+
+just_the_slips_are_reported_in_any_order()
+accepting_every_slip_leaves_the_missing_variants()
+a_tolerance_passes_just_the_noise_on_stated_axes()
+an_axis_is_learned_although_no_two_paddings_are_alike()
