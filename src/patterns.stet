@@ -1,4 +1,5 @@
 // Finds a rule for everything that can be said about each layer.
+import ./bunches { bunched }
 import ./grid { Combination, Placed }
 import ./kit { Layer, Property, is_tree }
 import ./layers { Slot, is_matching, is_sound, times_matched }
@@ -154,7 +155,7 @@ fn pattern_of(
 
   // No axes are learned for a name, since overrides are lost when a buyer switches variants.
   axes: List<Size> = stated
-    else if aspect is :name { [] } else { learn.governing_axes(tolerance.bunched(observations)) }
+    else if aspect is :name { [] } else { learn.governing_axes(bunched(observations, tolerance)) }
   Pattern {
     subject: Subject { layer: slot.path, aspect },
     rule: Rule(axes, observations),

@@ -1,5 +1,3 @@
-import ./wording
-
 fn tolerance(text: Str) -> Tolerance {
   Tolerance.read(text) else panic("the test's tolerance can be read")
 }
@@ -58,22 +56,4 @@ test "the extremes stand for all of the values" (numbers: List<Small?>, other: S
 test "closeness doesn't carry along a chain" {
   chain = ["4.01", "4", "4.02"].map(it => Value.json(it))
   expect tolerance("0.01").equates_all(chain[..2]) and not tolerance("0.01").equates_all(chain)
-}
-
-fn bunched_at(margin: Str, values: Str) -> Text {
-  observations = values.words().map(it => Observation { combination: [], value: :json(it) })
-  tolerance(margin).bunched(observations).map(it => wording.value_text(it.value)).join(" ")
-}
-
-test bunched_at {
-  "0.01", "12 8 11.999999 20 12" => "11.999999 8 11.999999 20 11.999999"
-  "0.3", "12.3 12 12.601"        => "12 12 12.601"
-  "0.01", "1e-7 -0.005 10 9"     => "-0.005 -0.005 10 9"
-  "1", `2 "1" [1] true 1`        => `1 "1" [1] true 1`
-  "0", "12 11.999999"            => "12 11.999999"
-  "1", ""                        => ""
-}
-
-test "a chain of close numbers is one bunch, in any order" {
-  expect bunched_at("0.01", each("4 4.01 4.02 5", "4.02 4 4.01 5", "4.01 4.02 4 5")) == "4 4 4 5"
 }
