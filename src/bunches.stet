@@ -1,7 +1,9 @@
 // Sorts close numbers into bunches, so that rounding noise doesn't change what's learned.
-import ./number { is_higher }
+import ./number { Number, is_higher }
 import ./rule { Observation, Value }
 import ./tolerance { Tolerance, between_is_close, is_at_most, number_in }
+
+part bunches_proofs
 
 // Replaces each number with the lowest of its bunch. A bunch goes on until a number is more than
 // the margin above the one before it, so a chain of close numbers is one bunch however wide it is.
@@ -31,46 +33,17 @@ pub fn bunched(observations: [Observation], tolerance: Tolerance) -> List<Observ
   observations.map(it => Observation { ..it, value: lowest.get(it.value) else it.value })
 }
 
-spec fn has_chain(values: [Value], tolerance: Tolerance) -> Bool {
-  any a in values {
-    any b in values {
-      any c in values {
-        tolerance.are_same(a, b) and tolerance.are_same(b, c) and not tolerance.are_same(a, c)
-      }
-    }
-  }
-}
-
 fn lowest_in_bunch(rising: [Value], tolerance: Tolerance) -> Map<Value, Value> {
   proved require not tolerance.is_exact() and is_rising(rising)
   claim every value: Value { result.has(value) == rising.has(value) }
-  claim every value, low in result {
-    rising.has(low) and (tolerance.are_same(value, low) or has_chain(rising, tolerance))
-  }
-
-  claim every a, a_low in result {
-    every b, b_low in result { a_low == b_low or not tolerance.are_same(a, b) }
-  }
+  claim are_bunches(result, rising, tolerance)
 
   var lowest = Map<Value, Value>()
   for at, value in rising {
     invariant every it: Value { lowest.has(it) == rising[..at].has(it) }
-    invariant every it, low in lowest {
-      rising.has(low) and (tolerance.are_same(it, low) or has_chain(rising, tolerance))
-    }
+    invariant are_bunches(lowest, rising, tolerance)
 
-    invariant every a, a_low in lowest {
-      every b, b_low in lowest { a_low == b_low or not tolerance.are_same(a, b) }
-    }
-
-    prove every i in 0..at {
-      if tolerance.are_same(rising[i], value) {
-        tolerance.are_same(rising[i], rising[at - 1]) and tolerance.are_same(rising[at - 1], value)
-      }
-    } by {
-      between_is_close(tolerance, rising[i], rising[at - 1], value)
-    }
-
+    proof links_go_through_previous(rising, at, tolerance)
     is_linked = at > 0 and tolerance.equates(rising[at - 1], value)
     lowest[value] = if is_linked { lowest[rising[at - 1]] } else { value }
   }
@@ -93,15 +66,7 @@ fn numbers_in_order(values: [Value]) -> List<Value> {
     number_in(value) is none or any it in numbers { it.0 == value }
   }
 
-  // The sort's own claim needs a comparison that's known to return, and a huge number's isn't.
-  for at, it in numbers {
-    invariant every j in 0..at {
-      every i in 0..=j { not is_higher(numbers[i].1, numbers[j].1) }
-    }
-
-    if at > 0 and numbers[at - 1].1.is_above(it.1) { panic("they were just sorted") }
-  }
-
+  check_order(numbers)
   rising = numbers.map(it => it.0)
   prove every it in numbers { rising.has(it.0) }
   prove every value in rising { values.has(value) and number_in(value) is not none }
@@ -109,8 +74,17 @@ fn numbers_in_order(values: [Value]) -> List<Value> {
   rising
 }
 
-spec fn is_rising(values: [Value]) -> Bool {
-  every j, later in values {
-    every i in 0..=j { is_at_most(values[i], later) }
+// The sort's own claim needs a comparison that's known to return, and a huge number's isn't.
+fn check_order(numbers: [(Value, Number)]) {
+  claim every j in 0..numbers.size {
+    every i in 0..=j { not is_higher(numbers[i].1, numbers[j].1) }
+  }
+
+  for at, it in numbers {
+    invariant every j in 0..at {
+      every i in 0..=j { not is_higher(numbers[i].1, numbers[j].1) }
+    }
+
+    if at > 0 and numbers[at - 1].1.is_above(it.1) { panic("they were just sorted") }
   }
 }

@@ -73,14 +73,7 @@ pub fn Tolerance.extremes(self, values: [Value]) -> List<Value> {
     if next.is_above(high) { (highest, high) = (value, next) }
   }
 
-  prove every other: Value {
-    every it in values {
-      if @are_same(other, lowest) and @are_same(other, highest) { @are_same(other, it) }
-    }
-  } by {
-    ends_stand_in(self, other, it, lowest, highest, low, high)
-  }
-
+  proof ends_stand_for_all(self, values, lowest, highest, low, high)
   [lowest, highest]
 }
 

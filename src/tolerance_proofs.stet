@@ -14,6 +14,27 @@ pub proof fn sameness_is_mutual(tolerance: Tolerance, a: Value, b: Value) {
   claim tolerance.are_same(a, b) == tolerance.are_same(b, a)
 }
 
+proof fn ends_stand_for_all(
+  tolerance: Tolerance,
+  values: [Value],
+  lowest: Value,
+  highest: Value,
+  low: Number,
+  high: Number,
+) {
+  require number_in(lowest) == low, number_in(highest) == high, not tolerance.is_exact()
+  require every it in values { lies_between(it, low, high) }
+  claim every other: Value {
+    every it in values {
+      if tolerance.are_same(other, lowest) and tolerance.are_same(other, highest) {
+        tolerance.are_same(other, it)
+      }
+    }
+  } by {
+    ends_stand_in(tolerance, other, it, lowest, highest, low, high)
+  }
+}
+
 proof fn ends_stand_in(
   tolerance: Tolerance,
   other: Value,
