@@ -1,22 +1,22 @@
 // The deliberate exceptions that the kit's author accepts, and which variants each of them covers.
 import json
+import ./choices { Choices }
 import ./grid { Axis, are_distinct, is_on }
-import ./impossible { Declaration, rules_out }
 import ./rule { Observation, Value }
 import ./selection { Selection }
-import ./stated { Topic }
+import ./topic { Topic }
 import ./wording { hex_color }
 
-// `variants` names the component and the choices. `found` is normalized JSON.
-pub data Acceptance { subject: Text, variants: Declaration, found: Text }
+// Covers the variants that have these choices and the value `found`, which is normalized JSON.
+pub data Acceptance { topic: Topic, choices: Choices, found: Text }
 
 // An acceptance, placed on one component's axes.
 pub data Exception { acceptance: Acceptance, selection: Selection }
 
 // The acceptance names this component and subject, and the variant's choices and value.
 spec fn accepts(acceptance: Acceptance, topic: Topic, axes: [Axis], member: Observation) -> Bool {
-  acceptance.subject == topic.subject
-    and rules_out(acceptance.variants, topic.component, axes, member.combination)
+  acceptance.topic == topic
+    and acceptance.choices.are_in(axes, member.combination)
     and stands_for(acceptance.found, member.value)
 }
 
@@ -28,8 +28,8 @@ pub fn exceptions_for(acceptances: [Acceptance], topic: Topic, axes: [Axis]) -> 
   }
 
   acceptances.filter_map(acceptance => {
-    if acceptance.subject != topic.subject { return none }
-    Exception { acceptance, selection: try acceptance.variants.selection_in(topic.component, axes) }
+    if acceptance.topic != topic { return none }
+    Exception { acceptance, selection: try acceptance.choices.selection_on(axes) }
   })
 }
 

@@ -1,4 +1,3 @@
-import ./grid { parse_choices }
 import ./samples { button, rename_label, report_on, set_padding }
 
 test stands_for {
@@ -28,9 +27,8 @@ test "hex stands for every color that's shown so, and channels for just one" {
 }
 
 fn accept(subject: Str, text: Str, found: Str, component: Str = "Button") -> Acceptance {
-  choices = parse_choices(text) else panic("the test's choices can be read")
-  variants = Declaration { component, text, choices: choices.map((a, b) => (copy a, copy b)) }
-  Acceptance { subject, variants, found }
+  choices = Choices.parse(text) else panic("the test's choices can be read")
+  Acceptance { topic: Topic { component, subject }, choices, found }
 }
 
 test "an acceptance of another component, subject, variant or value hides nothing" {

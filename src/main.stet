@@ -10,7 +10,7 @@ import ./kit { Component }
 import ./report { Report }
 import ./review { Review }
 import ./rulebook { Conflict, Rulebook }
-import ./stated { Stated, Topic }
+import ./stated { Stated }
 import ./tolerance { Tolerance }
 
 // Finds the variants in an interface kit that are missing or break the pattern.
@@ -83,7 +83,7 @@ fn warn(message: Str) {
 
 fn warn_if_unused(declaration: Declaration, reviews: [Review]) {
   if reviews.any(it => declaration.selection_in(it.component, it.axes) is not none) { return }
-  warn("no component named {declaration.component} has the choices {declaration.text}")
+  warn("no component named {declaration.component} has the choices {declaration.choices.text}")
 }
 
 fn warn_of_unused_rules(stated: Stated, reviews: [Review]) {
@@ -96,8 +96,7 @@ fn warn_of_unused_rules(stated: Stated, reviews: [Review]) {
 fn warn_of_unused_acceptances(acceptances: [Acceptance], report: Report) {
   for it in acceptances {
     if report.used.has(it) { continue }
-    topic = Topic { component: it.variants.component, subject: it.subject }
-    warn("accepting {it.found} for {topic.text()} with {it.variants.text} hides nothing")
+    warn("accepting {it.found} for {it.topic.text()} with {it.choices.text} hides nothing")
   }
 }
 

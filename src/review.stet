@@ -8,8 +8,9 @@ import ./impossible { Declaration, rules_out }
 import ./kit { Component, Variant }
 import ./patterns { Pattern, Subject, are_true_of, find_patterns }
 import ./selection { Selection }
-import ./stated { Stated, Topic, are_as_stated, has_rule, stated_axes }
+import ./stated { Stated, are_as_stated, has_rule, stated_axes }
 import ./tolerance { Tolerance }
+import ./topic { Topic }
 import ./wording { subject_text }
 
 // What was learned and found, before anything is accepted. Its groups are still to be judged, with

@@ -2,9 +2,10 @@
 import json
 import printf
 import ./acceptance { Acceptance }
+import ./choices { read_choices }
 import ./export { max_json_depth }
-import ./impossible { read_declaration }
-import ./stated { Stated, Topic }
+import ./stated { Stated }
+import ./topic { Topic }
 
 // All that the rules files say, taken together.
 pub type Rulebook { pub readonly stated: Stated, pub readonly acceptances: List<Acceptance> }
@@ -26,7 +27,7 @@ pub fn Rulebook.add_file(edit self, source: [u8]) {
         @acceptances.append(member.value.list(f: item => read_acceptance(component.name, item)))
       } else {
         for rule in member.value.entries() {
-          @add_rule(Topic { component: component.name, subject: as_title(rule.name) }, rule.value)
+          @add_rule(topic_of(component.name, rule.name), rule.value)
         }
       }
     }
@@ -47,11 +48,13 @@ fn read_acceptance(component: Str, node: json.Node) -> Acceptance {
   // Null is a value here, so it mustn't be confused with a member that's left out.
   found = node.get("found") else fail node.at("found").error("is needed")
   Acceptance {
-    subject: as_title(node.at("what").text()),
-    variants: read_declaration(component, node.at("in")),
+    topic: topic_of(component, node.at("what").text()),
+    choices: read_choices(node.at("in")),
     found: json.normalize(found.json()),
   }
 }
 
 // A subject may be copied from the export as well as from a title, which hides control characters.
-fn as_title(subject: Str) -> Text { printf.replace_control_chars(subject) }
+fn topic_of(component: Str, subject: Str) -> Topic {
+  Topic { component, subject: printf.replace_control_chars(subject) }
+}

@@ -1,10 +1,6 @@
 // The axes that the kit's author says govern a subject, in place of those that would be learned.
 import ./grid { Axis }
-
-// `subject` is written as in a finding's title.
-pub data Topic { component: Text, subject: Text }
-
-pub fn Topic.text(self) -> Text { "{@subject} in {@component}" }
+import ./topic { Topic }
 
 // The names of each topic's axes.
 pub type Stated = Map<Topic, Set<Text>>

@@ -41,7 +41,7 @@ fn expect_as_modeled(kit_seed: u32, rules_seed: u32, margin: Int) {
   expect in_standard_order(found) == expected.findings.sorted()
   expect listed_under(report, "Stated").sorted() == rules.stated.sorted()
   expect listed_under(report, "Accepted") == expected.lines.sorted()
-  expect Set.of(report.used.map(it => "{it.subject} {it.variants.text}"))
+  expect Set.of(report.used.map(it => "{it.topic.subject} {it.choices.text}"))
     == Set.of(expected.used.map(it => "{it.title} {choices_text(it.axes, it.like)}"))
 }
 
