@@ -23,7 +23,7 @@ pub fn bunched(observations: [Observation], tolerance: Tolerance) -> List<Observ
     }
   }
 
-  if tolerance.is_exact() { return copy observations }
+  if not tolerance.has_margin() { return copy observations }
   values = observations.map(it => it.value)
   rising = numbers_in_order(values)
   lowest = lowest_in_bunch(rising, tolerance)

@@ -10,7 +10,9 @@ pub type Tolerance { written: Text, margin: Number? }
 
 pub fn Tolerance.exact() -> Tolerance { Tolerance { written: "0", margin: none } }
 
-pub fn Tolerance.is_exact(self) -> Bool { @margin is none }
+pub fn Tolerance.has_margin(self) -> Bool { @margin is not none }
+
+pub spec fn Tolerance.is_exact(self) -> Bool { @margin is none }
 
 // The values are equal, or they're numbers and neither is more than the margin above the other.
 pub spec fn Tolerance.are_same(self, a: Value, b: Value) -> Bool {
