@@ -15,8 +15,6 @@ pub data Column { layers: List<Occurrence> = [], profile: Profile = Profile() }
 
 fn Column.heading(self) -> Str { @layers[0].layer.name }
 
-fn headings_of(columns: [Column]) -> List<Text> { columns.map(column => copy column.heading()) }
-
 fn Column.add(edit self, child: Occurrence, lineups: Lineups, is_guess: Bool) {
   from child
 
@@ -93,9 +91,10 @@ fn add_row(take columns: List<Column>, take row: Row, lineups: Lineups) -> List<
     }
   }
 
-  steps = pair_up(columns, row, lineups)
+  headings: List<Text> = columns.map(column => copy column.heading())
+  steps = pair_up(columns, headings, row, lineups)
   homes = find_homes(steps, columns, row, lineups)
-  is_guess = namesakes.find_guesses(headings_of(columns), homes)
+  is_guess = namesakes.find_guesses(headings, homes)
   for child, home in homes {
     invariant every at, column in columns {
       every it in column.layers { holds(row, it) or holds((old columns)[at].layers, it) }
@@ -261,10 +260,11 @@ fn place_among(columns: [Column], name: Str, lineups: Lineups) -> Size {
 }
 
 // Pairs columns with a row's layers, in order.
-fn pair_up(columns: [Column], row: [Occurrence], lineups: Lineups) -> List<Step> {
+fn pair_up(columns: [Column], headings: [Text], row: [Occurrence], lineups: Lineups) -> List<Step> {
+  proved require headings.size == columns.size
   claim covers_both(result, columns.size, row.size)
 
-  (headings, child_names) = (headings_of(columns), names(row))
+  child_names = names(row)
   if headings == child_names { return pairing.one_to_one(row.size) }
 
   of_columns = namesakes.standings(headings, child_names)

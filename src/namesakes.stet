@@ -32,20 +32,24 @@ pub fn count_varies(variants_by_count: Map<Int, Int>) -> Bool {
 pub data Standing { name: Str, count: Int, earlier: Int, is_spare: Bool }
 
 pub fn standings(own: [Text], other_side: [Text]) -> List<Standing> {
-  var counts = Map<Text, Int>(), other_counts = Map<Text, Int>(), seen = Map<Text, Int>()
-  for name in own { counts.increment(name) }
-  for name in other_side { other_counts.increment(name) }
+  var tallies = Map<Text, Tally>()
+  for name in own { tallies.get_or_insert(name, Tally {}).own += 1 }
+  for name in other_side {
+    if edit tallies.get(name) is some(tally) { tally.other_side += 1 }
+  }
 
   var all = List<Standing>()
   for name in own {
-    seen.increment(name)
-    count = counts[name]
-    is_spare = count > (other_counts.get(name) else 0)
-    all.push(Standing { name, count, earlier: seen[name] - 1, is_spare })
+    edit tally = tallies[name]
+    is_spare = tally.own > tally.other_side
+    all.push(Standing { name, count: tally.own, earlier: tally.passed, is_spare })
+    tally.passed += 1
   }
 
   all
 }
+
+data Tally { own: Int = 0, other_side: Int = 0, passed: Int = 0 }
 
 // 4. If a row lacks one of them, the others may have been put in their columns by a guess, which
 // mustn't become evidence for the next row. This takes the columns that the row's layers went to,
