@@ -1,13 +1,21 @@
 # The Odd Button Out
 
-Learns how size, state, theme and any other choices change the components in an interface kit. Then
-it finds the variants that break the pattern, the combinations that are missing and the layers whose
-names change. Each finding gives the expected value and the siblings that support it.
+The Odd Button Out is a command that checks an interface kit for mistakes. It's for designers who sell
+or maintain a kit in which one button may have hundreds of *variants*, one for each mix of size, state
+and theme. That's too many to check by eye.
+
+It learns from the kit itself which choices govern each property, such as that padding depends only on
+size. Then it finds the variants that break the pattern, the combinations that are missing and the layers
+whose names change. Each finding gives the expected value and the variants that support it.
+
+## Checking a kit
+Build the program, and give it a kit's JSON export. From the top of this project, these commands check
+a sample button, along with a file that lists the combinations which it isn't meant to have:
 
     stet build
     tmp/main examples/button.json --impossible examples/impossible.json
 
-That report begins:
+The report begins with what was learned, and the first of its three findings:
 
     Button: 15 variants
       Depends on Size
@@ -26,8 +34,13 @@ That report begins:
           Size=Medium, State=Loading, Theme=Light
           and 2 more
 
-`--all` prints every list in full, and `-` in place of the kit reads standard input. It exits with 0
-if nothing was found, 1 if something was, and 2 if it couldn't read its input or write the report.
+Size, State and Theme are this button's *axes*, and Small and Hover are *choices* on them. Variants are
+*comparable* for a property when they make the same choices on the axes that govern it. Here the padding
+depends on Size, so the six Medium variants are compared with one another. Five of them have 12, so
+that's expected, and the one with 14 is blamed. A value is expected only when more than half of the
+comparable variants have exactly that value.
+
+There are five kinds of finding:
 
 | Finding | Meaning |
 |-|-|
@@ -35,33 +48,45 @@ if nothing was found, 1 if something was, and 2 if it couldn't read its input or
 | Split | Comparable variants disagree with no majority, so nothing is expected and nobody is blamed. |
 | Missing | No variant has this combination. The finding says what it should look like. |
 | Duplicate | Several variants have the same combination. |
-| Misnamed | A variant's name doesn't give the axes that most others do. |
+| Misnamed | A variant's name doesn't give the axes that most others do, so it's left out of the check. |
+
+Add `--all` to print every list in full, or write `-` in place of the kit to read standard input. The
+program exits with 0 if nothing was found, 1 if something was, and 2 if it couldn't read its input or
+write the report.
 
 ## What it reads
 The kit is JSON in the shape of Figma's file export. Each object whose `type` is `COMPONENT_SET` is
 a component, unless it lies inside another or is just a reference by `key`. Its `children` are its
-variants, each named by a choice on every *axis*. A layer has a `name` and may have `children`, and
-its other members are its properties.
+variants, each named by a choice on every axis. A layer has a `name` and may have `children`, and its
+other members are its properties.
 
     {"type": "COMPONENT_SET", "name": "Button", "children": [
       {"name": "Size=Small, State=Rest", "padding": 8,
        "children": [{"name": "Label", "style": {"fontSize": 12}}]}
     ]}
 
-The `--impossible` file lists choices that can't go together, by component. An axis that's left out
-may have any choice, so this covers both themes:
+An axis has just the choices that some variant makes, and every combination of those is expected to be
+drawn. The `--impossible` (or `-i`) file lists choices that can't go together, by component. An axis
+that's left out may have any choice, so this covers both themes:
 
     {"Button": ["Size=Small, State=Loading"]}
 
 To use several such files, repeat the option.
 
-## How it learns
+## How it learns, and what it can get wrong
 For each property, it picks the axes that describe the values most briefly, counting each special
 case and each exception. It adds any axis with a choice that usually changes the value, as Disabled
-may turn every kind gray. Variants that make the same choices on those axes are *comparable*. This is
-an inference: a slip that was copied consistently can look like a rule, and a deliberate one-off
-looks like a slip. So the report begins with what was learned.
+may turn every kind gray. No axes are learned for a layer's name, so "Label" in every light variant and
+"Text" in every dark one is reported.
 
+Learning is an inference, so read the start of the report, and correct it where it's wrong. A slip that
+was copied to every Hover variant looks like a rule, and a deliberate one-off looks like a slip. A
+property that's learned to depend on every axis can pass whatever its values are.
+
+Ids, positions, prototype links and the order of layers aren't checked at all. The export gives a layer's
+position on the canvas, so a label that's been nudged inside its variant is missed.
+
+### Rows of dots, and other layers that share a name
 Layers that share a name and a parent, such as a row of dots, are told apart by their order. If a variant
 has fewer of them, their own properties tell which it lacks. Where nothing tells, it's taken to lack the
 last ones, so a finding may name the last dot when you deleted the first.
@@ -81,7 +106,7 @@ A `--rules` (or `-r`) file states what governs a subject, and accepts deliberate
       "depends": {"padding": ["Size"]},
       "accept": [{"what": "padding", "in": "Size=Medium, State=Hover", "found": 14}]}}
 
-With it, the odd padding above is no longer a finding:
+With it, the odd padding above is no longer a finding, and the report begins like this:
 
     tmp/main examples/button.json --impossible examples/impossible.json --rules examples/rules.json
 
@@ -105,8 +130,8 @@ With it, the odd padding above is no longer a finding:
   with no finding left exits with 0.
 
 Either member may be left out, and the option may be repeated. A rule that applies nowhere, or an
-acceptance that hides nothing, gets a warning on standard error. A file of another shape is refused
-with exit 2, and so are two different sets of axes for one subject of one component.
+acceptance that hides nothing, gets a warning on standard error. A file that can't be read or has another
+shape is refused with exit 2, and so are two different sets of axes for one subject of one component.
 
 ### A deliberate difference in just two variants may be blamed
 Two variants can be too few to pass for a rule. Take four states in two themes, where each theme has
@@ -155,52 +180,54 @@ numbers that differ by N or less count as the same. Here the 11.999999 passes, a
   below the smallest step that you mean, or state the axes.
 - Layers are matched by exact values, and numbers are shown unrounded.
 
-## What's proved, and what's tested
-The proofs cover the check itself. Three things around it are only tested:
-- Reading the kit, the other files and the tolerance. That includes splitting a variant's name into
-  choices, and telling which values are numbers.
-- Writing the report and the warnings, and choosing the exit code. That includes giving each finding
-  the right acceptances and tolerance, and leaving no finding out.
-- That the check finishes, and doesn't crash.
+## What's proved, and what's only tested
+The program is written in Stet, whose compiler proves claims about the code for every input. `stet prove`
+checks the proofs, and `stet test --scripts` runs the tests. The proofs cover the check itself, between
+reading the files and writing the report. They don't show that every slip is found.
 
-It isn't proved that every slip is found. A variant is checked only against its comparable variants, so
-a property that's learned to depend on every axis can pass whatever its values are. Ids, positions,
-prototype links and the order of layers aren't checked at all. The export gives a layer's position on the
-canvas, so a label that's been nudged inside its variant is missed.
+### Proved
+- **Missing variants.** A combination is missing exactly when no variant has it and you haven't
+  declared it impossible. The axes are those that most readable names give, with just the choices that
+  some variant has, and each variant either counts under the choices in its name or is misnamed.
+- **Expected values.** A value is expected exactly when more than half of the comparable variants have
+  that very value, and the variants that support it do have it. The values that can be offered for a
+  missing variant each have such a majority too.
+- **Blame.** A variant that differs from the expected value is blamed, unless it's within the
+  tolerance or you accepted it. No other variant is. With no majority, nobody is blamed, and there's a
+  Split unless the variants that you haven't accepted all count as the same.
+- **Order.** Reordering the variants changes nothing that's learned or found, even among ties and
+  duplicates.
+- **What's compared.** Each layer is matched just once, never with another layer of its own variant,
+  and only with layers whose parents match. Its presence, name and properties all go into the check,
+  each credited to the variant that has it. Misnamed variants are left out. Variants are compared
+  exactly when they make the same choices on the governing axes, and a layer's name has no such axes
+  unless you state them.
+- **Your corrections.** A rule that you state is used whenever the component has its subject and its
+  axes, and then with just those axes. An acceptance covers only its own component, subject and
+  choices. Unless it's in hex, it covers no other value that a property is set to. With no
+  acceptances, nothing is hidden.
+- **Tolerance.** Two values count as the same exactly when they're equal, or are numbers whose exact
+  difference is within the tolerance. Such numbers are put in one bunch, and if a subject's numbers
+  form no chain, nothing else is. That relies on their being sorted, which is checked on every call.
 
-| Proved | Only tested |
-|-|-|
-| The axes are those that most readable variant names give, with just the choices that some variant has. Each variant counts under the choices in its name, or is misnamed. | Finding duplicates. |
-| A combination is missing exactly when no variant has it and you haven't declared it impossible. | |
-| Each layer is matched across the variants just once, never with another layer of its own variant, and only with layers whose parents match. Misnamed variants are left out. | That it's matched with the *right* layers, and so whether it was renamed. |
-| Each matched layer's presence, name and properties go into the check, and each value is credited to the variant that has it. | |
-| Variants are comparable exactly when they make the same choices on a property's axes. A layer's name depends on no axis, unless you state that it does. | Learning the right axes. |
-| Numbers within the tolerance of each other are put in one bunch. If a subject's numbers form no chain, nothing else is. This relies on their being sorted, which is checked on every call. | That learning goes by those bunches, and which numbers are kept apart where there's a chain. |
-| A rule that you state is used whenever the component has its subject and its axes, and then with just those axes. | The title that each subject goes by. |
-| A value is expected exactly when more than half of the comparable variants have that very value. The siblings that support it have it. Without such a majority, nobody is blamed. | |
-| A variant that differs from the expected value is blamed, unless it's within the tolerance or you accepted it. No other variant is. | |
-| Comparable variants with no majority are a Split, unless those that you haven't accepted all count as the same as one another. | |
-| Two values count as the same only when they're equal, or are numbers whose exact difference is within the tolerance. Then they always do. | |
-| An acceptance covers only its own component, subject and choices. Unless it's in hex, it covers no other value that a property is set to. With no acceptances, nothing is listed as accepted. | Which values it does cover, as with hex, "not set", and a layer's presence or name. |
-| The values that can be offered for a missing variant each have a strict majority, and their siblings are just those that have them. | That a missing variant is offered the right ones, and all of them. |
-| Reordering the variants changes nothing that's learned or found, even among ties and duplicates. | |
-
-The tests compare with slow, plain versions of the rules, on generated input:
-- What's learned is what a search of every set of axes gives, for up to eight of them.
-- The whole report has just the disagreements, duplicates and values for missing variants that it
-  should, on kits with renamed, lost, moved, nested and same-named layers. In those kits it's clear
-  which layer is which. Where it isn't, as when a layer is both moved and renamed, the tests check
-  only that two names aren't matched if they appear together, are of different kinds or keep to opposite
-  sides of a third, and that a layer that's never renamed isn't split in two.
-- So does the report under generated rules files, with and without a tolerance, along with what it
-  lists as stated and accepted.
-
-Clean rows of dots, steps or stars of several lengths are tested to be matched as if they were numbered.
-
-Learning is also tested on kits that were made from a known rule, to give the same axes when noise is
-added within the bunches, and never to blame most of the variants with one choice, unless that's one
-or two.
-
-Scripts run the built program on a kit of 1,101 variants with planted slips, with and without
-over 1,100 acceptances and rounding noise, and on kits with up to 30,000 different layer names. It
-hasn't been tried on a file that Figma itself exported.
+### Only tested
+- **Reading.** Tests cover reading the kit, the other files and the tolerance, which includes
+  splitting a name into choices and telling which values are numbers. No file that Figma itself
+  exported has been tried.
+- **Learning the right axes.** They're compared with a slow search of every set of up to eight axes,
+  and with kits made from a known rule. Tests also check that learning goes by the bunches, which
+  numbers a chain keeps apart, and that most of the variants with one choice are never blamed, unless
+  that's one or two.
+- **Matching the right layers,** and so finding renames. Generated kits have renamed, lost, moved,
+  nested and same-named layers, and clean rows of dots have to match as if they were numbered. Where
+  it's unclear which layer is which, the tests check only that two names aren't matched if they appear
+  together, are of different kinds or keep to opposite sides of a third, and that a layer that's never
+  renamed isn't split.
+- **The report.** On generated kits, rules files and tolerances, it's compared with a slow, plain
+  model. That checks that each group is judged with the right acceptances and tolerance, and that no
+  finding is left out. It also checks the titles, the duplicates, what a missing variant is offered,
+  and what's listed as stated and accepted. Plain examples cover the warnings, the exit codes, and
+  which values hex, "not set" and a layer's presence or name stand for.
+- **That the check finishes, and doesn't crash.** Scripts run the built program on a kit of 1,101
+  variants with planted slips, with and without over 1,100 acceptances and rounding noise, and on kits
+  with up to 30,000 different layer names.

@@ -177,6 +177,25 @@ test "the README's example has one finding of each main kind" with scenarios {
       "  Missing: Size=Large, State=Hover, Theme=Dark",
       "3 findings in 1 component",
     ]
+
+    expect outcome.stdout.cut_text("\n\n  Odd: name").0 == """
+      Button: 15 variants
+        Depends on Size
+          padding
+        Depends on Theme
+          color of Label
+        The same throughout
+          layer Label
+
+        Odd: padding
+          found 14 in
+            Size=Medium, State=Hover, Theme=Light
+          expected 12, as in 5 of 6 comparable variants with Size=Medium
+            Size=Medium, State=Hover, Theme=Dark
+            Size=Medium, State=Loading, Theme=Dark
+            Size=Medium, State=Loading, Theme=Light
+            and 2 more
+      """
   })
 }
 
