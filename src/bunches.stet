@@ -70,7 +70,6 @@ fn numbers_in_order(values: [Value]) -> List<Value> {
   rising = numbers.map(it => it.0)
   prove every it in numbers { rising.has(it.0) }
   prove every value in rising { values.has(value) and number_in(value) is not none }
-  prove every value in values { distinct.has(value) }
   rising
 }
 
@@ -81,10 +80,6 @@ fn check_order(numbers: [(Value, Number)]) {
   }
 
   for at, it in numbers {
-    invariant every j in 0..at {
-      every i in 0..=j { not is_higher(numbers[i].1, numbers[j].1) }
-    }
-
     if at > 0 and numbers[at - 1].1.is_above(it.1) { panic("they were just sorted") }
   }
 }

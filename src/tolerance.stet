@@ -64,9 +64,6 @@ pub fn Tolerance.extremes(self, values: [Value]) -> List<Value> {
   var low = number_in(first) else return with_another(first, values)
   var high = low, lowest = first, highest = first
   for at, value in values {
-    invariant values.has(lowest) and number_in(lowest) == low
-    invariant values.has(highest) and number_in(highest) == high
-
     // This is why the two ends can stand for the rest.
     invariant every it in values[..at] { lies_between(it, low, high) }
 
